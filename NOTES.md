@@ -1,0 +1,14 @@
+# Notes
+
+## Open questions
+- **May a complete record that fails the check be a donor?** The spec asks only that a donor is complete and that the filled record passes, so it may. Some statistical offices bar such donors. A caller can do that by having the distance return none for them.
+- **Who gets a donor that several records want?** The spec doesn't say. Records are served in input order, and a choice is never undone. So a record can be left unfilled though another assignment would have filled them all.
+- **What is the group of a record that lacks a grouping field?** It's taken to be unknown, so each grouping that names the field is passed over for that record.
+
+## Rules that must always hold
+1. A value that I observed never changes, and no record is lost or moved.
+2. All of a record's gaps are filled from one donor, and exactly the borrowed values are marked.
+3. Every filled record passes my check.
+4. No donor is used more often than its limit allows.
+5. A donor is a record that was complete when I gave it, and never one that was filled.
+6. A record gets the nearest donor that will do, from the first of its groups that has one. It stays unfilled only if none of them does.
