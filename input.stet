@@ -1,0 +1,31 @@
+// What `fill` refuses, and why.
+
+part of hotdeck
+
+pub type Problem =
+  | wrong_size(record: Size, size: Size, expected: Size)
+  | nan_value(record: Size, field: Size)
+  | nan_distance(record: Size, donor: Size)
+
+Problem is Shown {
+  fn text(self) -> Text {
+    match self {
+      :wrong_size(record, size, expected) =>
+        "record {record} has {size.with_noun("field", "fields")}, but the first has {expected}"
+      :nan_value(record, field) => "field {field} of record {record} is NaN; use none for a gap"
+      :nan_distance(record, donor) => "the distance from record {record} to record {donor} is NaN"
+    }
+  }
+}
+
+fn check_records(records: [List<Value?>]) fails Problem {
+  for at, record in records {
+    if record.size != records[0].size { fail :wrong_size(at, record.size, records[0].size) }
+
+    // Other tools write a gap as NaN. Taken as an observed value, it would be lent to other
+    // records.
+    if record.find_where(value => value is some(:number(n)) and n.is_nan()) is some(field) {
+      fail :nan_value(at, field)
+    }
+  }
+}

@@ -1,0 +1,62 @@
+// Finding a record's donor.
+
+part of hotdeck
+
+// `donors` has an item for each record, which is its values if it was given complete.
+type Pool { donors: List<List<Value>?> }
+
+data Candidate { donor: Size, distance: F64 }
+
+fn Pool.new(records: [List<Value?>]) -> Pool { Pool { donors: records.map(complete_values) } }
+
+// Returns none if the record has a gap.
+fn complete_values(record: [Value?]) -> List<Value>? {
+  var values = List<Value>()
+  for value in record { values.push(try value) }
+  values
+}
+
+fn Pool.values_of(self, donor: Size) -> [Value] {
+  @donors[donor] else panic("only a complete record is offered as a donor")
+}
+
+fn Pool.outcome_for(
+  self,
+  position: Size,
+  record: [Value?],
+  distance: pure fn([Value?], [Value]) -> F64?,
+) -> Outcome fails Problem {
+  if @donors[position] is some(values) { return :complete(values) }
+  candidates = @candidates(position, record, distance)
+  chosen = candidates.min_by(candidate => candidate.distance)
+    else return :unfilled(Unfilled { values: record })
+  :filled(Filled {
+    values: merged(record, @values_of(chosen.donor)),
+    is_borrowed: record.map(value => value is none),
+    donor: chosen.donor,
+    distance: chosen.distance,
+  })
+}
+
+fn Pool.candidates(
+  self,
+  position: Size,
+  record: [Value?],
+  distance: pure fn([Value?], [Value]) -> F64?,
+) -> List<Candidate> fails Problem {
+  var candidates = List<Candidate>()
+  for donor in 0..@donors.size {
+    if @donors[donor] is none { continue }
+    measured = distance(record, @values_of(donor)) else continue
+
+    // NaN is neither nearer nor farther than anything, so any choice would be arbitrary.
+    if measured.is_nan() { fail :nan_distance(position, donor) }
+    candidates.push(Candidate { donor, distance: measured })
+  }
+
+  candidates
+}
+
+fn merged(record: [Value?], donor: [Value]) -> List<Value> {
+  List.filled_by(record.size, field => record[field] else donor[field])
+}
