@@ -25,11 +25,18 @@ pub data Unfilled { values: List<Value?> }
 // Returns an outcome for each record, in the same order.
 //
 // `distance` is given a record that has gaps, and a donor. It returns none to rule that donor out.
-pub fn fill(records: [List<Value?>], distance: pure fn([Value?], [Value]) -> F64?) -> List<Outcome>
-    fails Problem {
+// `is_valid` is given the record as a donor would fill it, and has to pass it.
+pub fn fill(
+  records: [List<Value?>],
+  distance: pure fn([Value?], [Value]) -> F64?,
+  is_valid: pure fn([Value]) -> Bool,
+) -> List<Outcome> fails Problem {
   check_records(records)
   pool = Pool.new(records)
   var outcomes = List<Outcome>()
-  for at, record in records { outcomes.push(pool.outcome_for(at, record, distance)) }
+  for at, record in records {
+    outcomes.push(pool.outcome_for(at, record, distance, is_valid))
+  }
+
   outcomes
 }

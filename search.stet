@@ -25,10 +25,11 @@ fn Pool.outcome_for(
   position: Size,
   record: [Value?],
   distance: pure fn([Value?], [Value]) -> F64?,
+  is_valid: pure fn([Value]) -> Bool,
 ) -> Outcome fails Problem {
   if @donors[position] is some(values) { return :complete(values) }
   candidates = @candidates(position, record, distance)
-  chosen = candidates.min_by(candidate => candidate.distance)
+  chosen = nearest_passing(candidates, donor => is_valid(merged(record, @values_of(donor))))
     else return :unfilled(Unfilled { values: record })
   :filled(Filled {
     values: merged(record, @values_of(chosen.donor)),
@@ -55,6 +56,24 @@ fn Pool.candidates(
   }
 
   candidates
+}
+
+// The nearest of all usually passes. Trying it first saves building and checking a filled record
+// for each candidate that's merely the nearest so far, which in sorted data is half of them.
+fn nearest_passing(candidates: [Candidate], passes: pure fn(Size) -> Bool) -> Candidate? {
+  first = try nearest(candidates, _ => true)
+  if passes(first.donor) { first } else { nearest(candidates, passes) }
+}
+
+// A tie goes to the earlier candidate.
+fn nearest(candidates: [Candidate], passes: pure fn(Size) -> Bool) -> Candidate? {
+  var best: Candidate? = none
+  for candidate in candidates {
+    if best is some(held) and held.distance <= candidate.distance { continue }
+    if passes(candidate.donor) { best = candidate }
+  }
+
+  best
 }
 
 fn merged(record: [Value?], donor: [Value]) -> List<Value> {

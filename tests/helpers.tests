@@ -15,6 +15,8 @@ pub fn by_first(record: [Value?], donor: [Value]) -> F64? {
   if record[0] is some(:number(a)) and donor[0] is :number(b) { (a - b).abs() } else { none }
 }
 
+pub fn anything(_record: [Value]) -> Bool { true }
+
 // The donor of each record that had gaps.
 pub fn donors(outcomes: [Outcome]) -> List<Size?> {
   outcomes

@@ -1,19 +1,19 @@
 import hotdeck { Problem, fill }
-import ./helpers { by_first, records }
+import ./helpers { anything, by_first, records }
 
 test "records of different sizes are refused" {
-  expect fill(records("1 a; 2 b; 3"), by_first) fails :wrong_size(2, 1, 2)
+  expect fill(records("1 a; 2 b; 3"), by_first, anything) fails :wrong_size(2, 1, 2)
   expect "{Problem.wrong_size(2, 1, 2)}" == "record 2 has 1 field, but the first has 2"
 }
 
 test "a NaN isn't taken for an observed value" {
   var given = records("1 ? 5; 2 b 6")
   given[1][2] = :number(0.0 / 0.0)
-  expect fill(given, by_first) fails :nan_value(1, 2)
+  expect fill(given, by_first, anything) fails :nan_value(1, 2)
   expect "{Problem.nan_value(1, 2)}" == "field 2 of record 1 is NaN; use none for a gap"
 }
 
 test "a distance that's NaN is refused" {
-  expect fill(records("1 ?; 2 b"), (_, _) => 0.0 / 0.0) fails :nan_distance(0, 1)
+  expect fill(records("1 ?; 2 b"), (_, _) => 0.0 / 0.0, anything) fails :nan_distance(0, 1)
   expect "{Problem.nan_distance(0, 1)}" == "the distance from record 0 to record 1 is NaN"
 }

@@ -1,8 +1,8 @@
 import hotdeck { Filled, Unfilled, fill }
-import ./helpers { by_first, donors, records }
+import ./helpers { anything, by_first, donors, records }
 
 test "every gap is filled from the nearest donor, and marked" {
-  outcomes = fill(records("20 rents 100; 38 ? ?; 40 owns 300"), by_first)
+  outcomes = fill(records("20 rents 100; 38 ? ?; 40 owns 300"), by_first, anything)
   expect outcomes == [
     :complete([:number(20), :text("rents"), :number(100)]),
     :filled(Filled {
@@ -16,25 +16,25 @@ test "every gap is filled from the nearest donor, and marked" {
 }
 
 test "a tie goes to the earlier donor" {
-  expect donors(fill(records("50 a; 31 b; 30 ?; 29 c"), by_first)) == [1]
+  expect donors(fill(records("50 a; 31 b; 30 ?; 29 c"), by_first, anything)) == [1]
 }
 
 test "a record that had a gap never lends, even once it's filled" {
-  expect donors(fill(records("90 a b; 30 c ?; 30 ? d"), by_first)) == [0, 0]
+  expect donors(fill(records("90 a b; 30 c ?; 30 ? d"), by_first, anything)) == [0, 0]
 }
 
 test "a record with no donor comes back as it was" {
-  outcomes = fill(records("30 ?"), by_first)
+  outcomes = fill(records("30 ?"), by_first, anything)
   expect outcomes == [:unfilled(Unfilled { values: [:number(30), none] })]
 }
 
 test "the distance can rule a donor out" {
-  expect donors(fill(records("unknown a; 30 ?; 90 b"), by_first)) == [2]
+  expect donors(fill(records("unknown a; 30 ?; 90 b"), by_first, anything)) == [2]
 }
 
 test "a record with nothing but gaps is filled, at any distance" {
   distance = each(0.0, -1.0, F64.infinity())
-  expect donors(fill(records("? ?; 1 a"), (_, _) => distance)) == [1]
+  expect donors(fill(records("? ?; 1 a"), (_, _) => distance, anything)) == [1]
 }
 
-test "no records give no outcomes" { expect fill([], by_first).is_empty() }
+test "no records give no outcomes" { expect fill([], by_first, anything).is_empty() }
