@@ -5,6 +5,8 @@ part of hotdeck
 pub type Problem =
   | wrong_size(record: Size, size: Size, expected: Size)
   | nan_value(record: Size, field: Size)
+  | no_groupings
+  | unknown_field(level: Size, field: Size)
   | nan_distance(record: Size, donor: Size)
 
 Problem is Shown {
@@ -13,6 +15,8 @@ Problem is Shown {
       :wrong_size(record, size, expected) =>
         "record {record} has {size.with_noun("field", "fields")}, but the first has {expected}"
       :nan_value(record, field) => "field {field} of record {record} is NaN; use none for a gap"
+      :no_groupings => "there are no groupings; use [[]] to put all the records in one group"
+      :unknown_field(level, field) => "grouping {level} names field {field}, which no record has"
       :nan_distance(record, donor) => "the distance from record {record} to record {donor} is NaN"
     }
   }
@@ -26,6 +30,17 @@ fn check_records(records: [List<Value?>]) fails Problem {
     // records.
     if record.find_where(value => value is some(:number(n)) and n.is_nan()) is some(field) {
       fail :nan_value(at, field)
+    }
+  }
+}
+
+fn check_groupings(groupings: [List<Size>], records: [List<Value?>]) fails Problem {
+  // This looks like "don't group", but would leave every record unfilled.
+  if groupings.is_empty() { fail :no_groupings }
+  first = records.first() else return
+  for level, fields in groupings {
+    if fields.first_where(field => field >= first.size) is some(field) {
+      fail :unknown_field(level, field)
     }
   }
 }

@@ -3,11 +3,19 @@
 part of hotdeck
 
 // `donors` has an item for each record, which is its values if it was given complete.
-type Pool { donors: List<List<Value>?> }
+type Pool { donors: List<List<Value>?>, levels: List<Groups> }
 
 data Candidate { donor: Size, distance: F64 }
 
-fn Pool.new(records: [List<Value?>]) -> Pool { Pool { donors: records.map(complete_values) } }
+fn Pool.new(records: [List<Value?>], groupings: [List<Size>]) -> Pool {
+  donors = records.map(complete_values)
+  var positions = List<Size>()
+  for position, values in donors {
+    if values is not none { positions.push(position) }
+  }
+
+  Pool { donors, levels: groupings.map(fields => Groups.new(records, positions, fields)) }
+}
 
 // Returns none if the record has a gap.
 fn complete_values(record: [Value?]) -> List<Value>? {
@@ -28,26 +36,31 @@ fn Pool.outcome_for(
   is_valid: pure fn([Value]) -> Bool,
 ) -> Outcome fails Problem {
   if @donors[position] is some(values) { return :complete(values) }
-  candidates = @candidates(position, record, distance)
-  chosen = nearest_passing(candidates, donor => is_valid(merged(record, @values_of(donor))))
-    else return :unfilled(Unfilled { values: record })
-  :filled(Filled {
-    values: merged(record, @values_of(chosen.donor)),
-    is_borrowed: record.map(value => value is none),
-    donor: chosen.donor,
-    distance: chosen.distance,
-  })
+  for level, groups in @levels {
+    candidates = @candidates(position, record, groups.donors_for(record), distance)
+    chosen = nearest_passing(candidates, donor => is_valid(merged(record, @values_of(donor))))
+      else continue
+    return :filled(Filled {
+      values: merged(record, @values_of(chosen.donor)),
+      is_borrowed: record.map(value => value is none),
+      donor: chosen.donor,
+      level,
+      distance: chosen.distance,
+    })
+  }
+
+  :unfilled(Unfilled { values: record })
 }
 
 fn Pool.candidates(
   self,
   position: Size,
   record: [Value?],
+  group: [Size],
   distance: pure fn([Value?], [Value]) -> F64?,
 ) -> List<Candidate> fails Problem {
   var candidates = List<Candidate>()
-  for donor in 0..@donors.size {
-    if @donors[donor] is none { continue }
+  for donor in group {
     measured = distance(record, @values_of(donor)) else continue
 
     // NaN is neither nearer nor farther than anything, so any choice would be arbitrary.

@@ -17,3 +17,12 @@ test "a distance that's NaN is refused" {
   expect fill(records("1 ?; 2 b"), (_, _) => 0.0 / 0.0, anything) fails :nan_distance(0, 1)
   expect "{Problem.nan_distance(0, 1)}" == "the distance from record 0 to record 1 is NaN"
 }
+
+test "an empty list of groupings is refused" {
+  expect fill(records("1 ?; 2 b"), by_first, anything, groupings: []) fails :no_groupings
+}
+
+test "a grouping by a field that isn't there is refused, even if it wouldn't be reached" {
+  expect fill(records("1 ?; 2 b"), by_first, anything, [[], [0, 2]]) fails :unknown_field(1, 2)
+  expect "{Problem.unknown_field(1, 2)}" == "grouping 1 names field 2, which no record has"
+}

@@ -9,6 +9,7 @@ test "every gap is filled from the nearest donor, and marked" {
       values: [:number(38), :text("owns"), :number(300)],
       is_borrowed: [false, true, true],
       donor: 2,
+      level: 0,
       distance: 2,
     }),
     :complete([:number(40), :text("owns"), :number(300)]),

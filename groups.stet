@@ -1,0 +1,33 @@
+// Finding the donors in a record's group, without looking at the others.
+
+part of hotdeck
+
+// The donors, split up by one grouping. Each group lists their positions in rising order.
+type Groups { fields: List<Size>, donors_by_key: Map<List<KeyPart>, List<Size>> }
+
+// A float can't be a Map's key, so a number goes by its bits. No donor's key has a gap, so a record
+// that lacks a grouping field finds no group.
+type KeyPart = gap | text(Text) | number(u64)
+
+fn Groups.new(records: [List<Value?>], donors: [Size], fields: [Size]) -> Groups {
+  Groups { fields, donors_by_key: donors.group_by(donor => group_key(records[donor], fields)) }
+}
+
+fn Groups.donors_for(self, record: [Value?]) -> [Size] {
+  key = group_key(record, @fields)
+  donors = @donors_by_key.get(key) else return []
+  donors
+}
+
+fn group_key(record: [Value?], fields: [Size]) -> List<KeyPart> {
+  fields.map(field => key_part(record[field]))
+}
+
+fn key_part(value: Value?) -> KeyPart {
+  match value {
+    none => :gap
+    some(:text(text)) => :text(text)
+    // 0 and -0 are equal, though their bits differ.
+    some(:number(number)) => :number(if number == 0 { 0 } else { number.bits() })
+  }
+}
