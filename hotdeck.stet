@@ -9,6 +9,10 @@ part groups, input, search
 // fields are both known by their positions, counted from 0.
 pub type Value = text(Text) | number(F64)
 
+// How many records a donor may fill, over all the groupings together. `per_record` has a limit for
+// each record, of which only the complete records' matter.
+pub type ReuseLimit = unlimited | at_most(Size) | per_record(List<Size>)
+
 // What became of one record.
 pub type Outcome = complete(List<Value>) | filled(Filled) | unfilled(Unfilled)
 
@@ -23,7 +27,8 @@ pub data Filled {
 // A record that no donor would do for, just as it was given.
 pub data Unfilled { values: List<Value?> }
 
-// Returns an outcome for each record, in the same order.
+// Returns an outcome for each record, in the same order. They're served in that order too, so an
+// earlier record gets a donor that a later one also wants.
 //
 // `distance` is given a record that has gaps, and a donor. It returns none to rule that donor out.
 // `is_valid` is given the record as a donor would fill it, and has to pass it.
@@ -35,14 +40,27 @@ pub fn fill(
   distance: pure fn([Value?], [Value]) -> F64?,
   is_valid: pure fn([Value]) -> Bool,
   groupings: [List<Size>] = [[]],
+  reuse_limit: ReuseLimit = :unlimited,
 ) -> List<Outcome> fails Problem {
   check_records(records)
   check_groupings(groupings, records)
+  check_reuse_limit(reuse_limit, records)
   pool = Pool.new(records, groupings)
+  var uses_left = List.filled_by(records.size, at => reuse_limit.allowance(at, records.size))
   var outcomes = List<Outcome>()
   for at, record in records {
-    outcomes.push(pool.outcome_for(at, record, distance, is_valid))
+    outcome = pool.outcome_for(at, record, uses_left, distance, is_valid)
+    if outcome is :filled(filled) { uses_left[filled.donor] -= 1 }
+    outcomes.push(outcome)
   }
 
   outcomes
+}
+
+fn ReuseLimit.allowance(self, donor: Size, record_count: Size) -> Size {
+  match self {
+    :unlimited => record_count  // Each record uses a donor once at most, so this never runs out.
+    :at_most(limit) => limit
+    :per_record(limits) => limits[donor]
+  }
 }

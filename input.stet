@@ -7,6 +7,7 @@ pub type Problem =
   | nan_value(record: Size, field: Size)
   | no_groupings
   | unknown_field(level: Size, field: Size)
+  | wrong_limit_count(count: Size, expected: Size)
   | nan_distance(record: Size, donor: Size)
 
 Problem is Shown {
@@ -17,6 +18,8 @@ Problem is Shown {
       :nan_value(record, field) => "field {field} of record {record} is NaN; use none for a gap"
       :no_groupings => "there are no groupings; use [[]] to put all the records in one group"
       :unknown_field(level, field) => "grouping {level} names field {field}, which no record has"
+      :wrong_limit_count(count, expected) =>
+        "the list of reuse limits has size {count}, but the list of records has size {expected}"
       :nan_distance(record, donor) => "the distance from record {record} to record {donor} is NaN"
     }
   }
@@ -42,5 +45,11 @@ fn check_groupings(groupings: [List<Size>], records: [List<Value?>]) fails Probl
     if fields.first_where(field => field >= first.size) is some(field) {
       fail :unknown_field(level, field)
     }
+  }
+}
+
+fn check_reuse_limit(reuse_limit: ReuseLimit, records: [List<Value?>]) fails Problem {
+  if reuse_limit is :per_record(limits) and limits.size != records.size {
+    fail :wrong_limit_count(limits.size, records.size)
   }
 }

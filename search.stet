@@ -32,12 +32,13 @@ fn Pool.outcome_for(
   self,
   position: Size,
   record: [Value?],
+  uses_left: [Size],
   distance: pure fn([Value?], [Value]) -> F64?,
   is_valid: pure fn([Value]) -> Bool,
 ) -> Outcome fails Problem {
   if @donors[position] is some(values) { return :complete(values) }
   for level, groups in @levels {
-    candidates = @candidates(position, record, groups.donors_for(record), distance)
+    candidates = @candidates(position, record, groups.donors_for(record), uses_left, distance)
     chosen = nearest_passing(candidates, donor => is_valid(merged(record, @values_of(donor))))
       else continue
     return :filled(Filled {
@@ -57,10 +58,12 @@ fn Pool.candidates(
   position: Size,
   record: [Value?],
   group: [Size],
+  uses_left: [Size],
   distance: pure fn([Value?], [Value]) -> F64?,
 ) -> List<Candidate> fails Problem {
   var candidates = List<Candidate>()
   for donor in group {
+    if uses_left[donor] == 0 { continue }
     measured = distance(record, @values_of(donor)) else continue
 
     // NaN is neither nearer nor farther than anything, so any choice would be arbitrary.

@@ -26,3 +26,14 @@ test "a grouping by a field that isn't there is refused, even if it wouldn't be 
   expect fill(records("1 ?; 2 b"), by_first, anything, [[], [0, 2]]) fails :unknown_field(1, 2)
   expect "{Problem.unknown_field(1, 2)}" == "grouping 1 names field 2, which no record has"
 }
+
+test "a list of reuse limits needs one for each record" {
+  count: Size = each(1, 3)
+  limits = List.filled(count, Size(1))
+  expect fill(
+    records("1 ?; 2 b"),
+    by_first,
+    anything,
+    reuse_limit: :per_record(limits),
+  ) fails :wrong_limit_count(count, 2)
+}
