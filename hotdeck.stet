@@ -25,7 +25,19 @@ pub data Filled {
 }
 
 // A record that no donor would do for, just as it was given.
-pub data Unfilled { values: List<Value?> }
+pub data Unfilled { values: List<Value?>, reason: Reason }
+
+pub type Reason = no_donors | all_rejected | used_up
+
+Reason is Shown {
+  fn text(self) -> Text {
+    match self {
+      :no_donors => "none of its groups has a complete record"
+      :all_rejected => "the distance or the check rejects every donor in its groups"
+      :used_up => "every donor that would do has reached its reuse limit"
+    }
+  }
+}
 
 // Returns an outcome for each record, in the same order. They're served in that order too, so an
 // earlier record gets a donor that a later one also wants.

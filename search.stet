@@ -50,7 +50,31 @@ fn Pool.outcome_for(
     })
   }
 
-  :unfilled(Unfilled { values: record })
+  :unfilled(Unfilled {
+    values: record,
+    reason: @why_unfilled(position, record, uses_left, distance, is_valid),
+  })
+}
+
+// Only the used-up donors are tried, since the search has rejected all the others.
+fn Pool.why_unfilled(
+  self,
+  position: Size,
+  record: [Value?],
+  uses_left: [Size],
+  distance: pure fn([Value?], [Value]) -> F64?,
+  is_valid: pure fn([Value]) -> Bool,
+) -> Reason fails Problem {
+  var reason = Reason.no_donors
+  for groups in @levels {
+    for donor in groups.donors_for(record) {
+      reason = :all_rejected
+      if uses_left[donor] > 0 or @measure(position, record, donor, distance) is none { continue }
+      if is_valid(merged(record, @values_of(donor))) { return :used_up }
+    }
+  }
+
+  reason
 }
 
 fn Pool.candidates(
@@ -64,14 +88,25 @@ fn Pool.candidates(
   var candidates = List<Candidate>()
   for donor in group {
     if uses_left[donor] == 0 { continue }
-    measured = distance(record, @values_of(donor)) else continue
-
-    // NaN is neither nearer nor farther than anything, so any choice would be arbitrary.
-    if measured.is_nan() { fail :nan_distance(position, donor) }
+    measured = @measure(position, record, donor, distance) else continue
     candidates.push(Candidate { donor, distance: measured })
   }
 
   candidates
+}
+
+fn Pool.measure(
+  self,
+  position: Size,
+  record: [Value?],
+  donor: Size,
+  distance: pure fn([Value?], [Value]) -> F64?,
+) -> F64? fails Problem {
+  measured = try distance(record, @values_of(donor))
+
+  // NaN is neither nearer nor farther than anything, so any choice would be arbitrary.
+  if measured.is_nan() { fail :nan_distance(position, donor) }
+  measured
 }
 
 // The nearest of all usually passes. Trying it first saves building and checking a filled record

@@ -26,7 +26,7 @@ test "a record that had a gap never lends, even once it's filled" {
 
 test "a record with no donor comes back as it was" {
   outcomes = fill(records("30 ?"), by_first, anything)
-  expect outcomes == [:unfilled(Unfilled { values: [:number(30), none] })]
+  expect outcomes == [:unfilled(Unfilled { values: [:number(30), none], reason: :no_donors })]
 }
 
 test "the distance can rule a donor out" {
