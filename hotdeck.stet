@@ -9,6 +9,15 @@ part groups, input, search
 // fields are both known by their positions, counted from 0.
 pub type Value = text(Text) | number(F64)
 
+Value is Shown {
+  fn text(self) -> Text {
+    match self {
+      :text(text) => text
+      :number(number) => "{number}"
+    }
+  }
+}
+
 // How many records a donor may fill, over all the groupings together. `per_record` has a limit for
 // each record, of which only the complete records' matter.
 pub type ReuseLimit = unlimited | at_most(Size) | per_record(List<Size>)
