@@ -3,7 +3,7 @@
 
 pub module
 
-part groups, input, search
+part groups, input, rules, search
 
 // What a field holds. A record is a list of optional values, in which none is a gap. Records and
 // fields are both known by their positions, counted from 0.
@@ -63,14 +63,42 @@ pub fn fill(
   groupings: [List<Size>] = [[]],
   reuse_limit: ReuseLimit = :unlimited,
 ) -> List<Outcome> fails Problem {
+  // Observed values never change, and one record that was given complete fills all of the gaps.
+  claim if succeeds {
+    result.size == records.size
+      and every at in 0..records.size { is_faithful(records, records[at], result[at]) }
+  }
+
+  // Every filled record passes the check.
+  claim if succeeds {
+    every outcome in result {
+      if outcome is :filled(filled) { is_valid(filled.values) }
+    }
+  }
+
+  // No donor exceeds its limit.
+  claim if succeeds {
+    every donor in 0..records.size { reuse_limit.allows(donor, times_used(result, donor)) }
+  }
+
   check_records(records)
   check_groupings(groupings, records)
   check_reuse_limit(reuse_limit, records)
   pool = Pool.new(records, groupings)
   var uses_left = List.filled_by(records.size, at => reuse_limit.allowance(at, records.size))
   var outcomes = List<Outcome>()
-  for at, record in records {
-    outcome = pool.outcome_for(at, record, uses_left, distance, is_valid)
+  for at in 0..records.size {
+    invariant outcomes.size == at and uses_left.size == records.size
+    invariant every i in 0..at { is_faithful(records, records[i], outcomes[i]) }
+    invariant every earlier in outcomes {
+      if earlier is :filled(filled) { is_valid(filled.values) }
+    }
+
+    invariant every donor in 0..records.size {
+      uses_left[donor] + times_used(outcomes, donor) == reuse_limit.allowance(donor, records.size)
+    }
+
+    outcome = pool.outcome_for(records, at, uses_left, distance, is_valid)
     if outcome is :filled(filled) { uses_left[filled.donor] -= 1 }
     outcomes.push(outcome)
   }

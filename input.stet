@@ -26,6 +26,10 @@ Problem is Shown {
 }
 
 fn check_records(records: [List<Value?>]) fails Problem {
+  claim if succeeds {
+    every record in records { record.size == records[0].size }
+  }
+
   for at, record in records {
     if record.size != records[0].size { fail :wrong_size(at, record.size, records[0].size) }
 

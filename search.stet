@@ -7,7 +7,19 @@ type Pool { donors: List<List<Value>?>, levels: List<Groups> }
 
 data Candidate { donor: Size, distance: F64 }
 
+spec fn Pool.holds(self, records: [List<Value?>]) -> Bool {
+  @donors.size == records.size and every at in 0..records.size {
+    if @donors[at] is some(values) {
+      is_complete_as(records[at], values)
+    } else {
+      has_gap(records[at])
+    }
+  }
+}
+
 fn Pool.new(records: [List<Value?>], groupings: [List<Size>]) -> Pool {
+  claim result.holds(records)
+
   donors = records.map(complete_values)
   var positions = List<Size>()
   for position, values in donors {
@@ -19,6 +31,8 @@ fn Pool.new(records: [List<Value?>], groupings: [List<Size>]) -> Pool {
 
 // Returns none if the record has a gap.
 fn complete_values(record: [Value?]) -> List<Value>? {
+  claim if result is some(values) { is_complete_as(record, values) } else { has_gap(record) }
+
   var values = List<Value>()
   for value in record { values.push(try value) }
   values
@@ -30,13 +44,21 @@ fn Pool.values_of(self, donor: Size) -> [Value] {
 
 fn Pool.outcome_for(
   self,
+  records: [List<Value?>],
   position: Size,
-  record: [Value?],
   uses_left: [Size],
   distance: pure fn([Value?], [Value]) -> F64?,
   is_valid: pure fn([Value]) -> Bool,
 ) -> Outcome fails Problem {
+  proved require position < records.size and uses_left.size == records.size and @holds(records)
+  proved require every other in records { other.size == records[0].size }
+  claim if succeeds { is_faithful(records, records[position], result) }
+  claim if succeeds and result is :filled(filled) {
+    is_valid(filled.values) and uses_left[filled.donor] > 0
+  }
+
   if @donors[position] is some(values) { return :complete(values) }
+  record = records[position]
   for level, groups in @levels {
     candidates = @candidates(position, record, groups.donors_for(record), uses_left, distance)
     chosen = nearest_passing(candidates, donor => is_valid(merged(record, @values_of(donor))))
@@ -85,6 +107,12 @@ fn Pool.candidates(
   uses_left: [Size],
   distance: pure fn([Value?], [Value]) -> F64?,
 ) -> List<Candidate> fails Problem {
+  claim if succeeds {
+    every candidate in result {
+      candidate.donor < uses_left.size and uses_left[candidate.donor] > 0
+    }
+  }
+
   var candidates = List<Candidate>()
   for donor in group {
     if uses_left[donor] == 0 { continue }
@@ -118,6 +146,10 @@ fn nearest_passing(candidates: [Candidate], passes: pure fn(Size) -> Bool) -> Ca
 
 // A tie goes to the earlier candidate.
 fn nearest(candidates: [Candidate], passes: pure fn(Size) -> Bool) -> Candidate? {
+  claim if result is some(chosen) {
+    passes(chosen.donor) and any candidate in candidates { identical(candidate, chosen) }
+  }
+
   var best: Candidate? = none
   for candidate in candidates {
     if best is some(held) and held.distance <= candidate.distance { continue }

@@ -1,0 +1,51 @@
+// The terms in which `fill` makes its claims. None of this is compiled.
+
+part of hotdeck
+
+// The record has no gap, and these are its values.
+pub spec fn is_complete_as(record: [Value?], values: [Value]) -> Bool {
+  values.size == record.size
+    and every field in 0..record.size { identical(record[field], some(values[field])) }
+}
+
+// The observed values are kept and unmarked, and every gap has the donor's value and is marked.
+pub spec fn is_filled_from(record: [Value?], donor: [Value?], filled: Filled) -> Bool {
+  filled.values.size == record.size
+    and filled.is_borrowed.size == record.size
+    and donor.size == record.size
+    and every field in 0..record.size {
+      if record[field] is none {
+        filled.is_borrowed[field] and identical(donor[field], some(filled.values[field]))
+      } else {
+        not filled.is_borrowed[field] and identical(record[field], some(filled.values[field]))
+      }
+    }
+}
+
+pub spec fn has_gap(record: [Value?]) -> Bool {
+  any value in record { value is none }
+}
+
+// The outcome holds the record as it was given, apart from gaps that one complete record filled.
+pub spec fn is_faithful(records: [List<Value?>], record: [Value?], outcome: Outcome) -> Bool {
+  match outcome {
+    :complete(values) => is_complete_as(record, values)
+    :unfilled(unfilled) => has_gap(record) and identical(unfilled.values, record)
+    :filled(filled) => has_gap(record)
+      and filled.donor < records.size
+      and not has_gap(records[filled.donor])
+      and is_filled_from(record, records[filled.donor], filled)
+  }
+}
+
+pub spec fn times_used(outcomes: [Outcome], donor: Int) -> Int {
+  outcomes.count(outcome => outcome is :filled(filled) and filled.donor == donor)
+}
+
+pub spec fn ReuseLimit.allows(self, donor: Int, times: Int) -> Bool {
+  match self {
+    :unlimited => true
+    :at_most(limit) => times <= limit
+    :per_record(limits) => 0 <= donor < limits.size and times <= limits[donor]
+  }
+}
