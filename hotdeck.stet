@@ -63,6 +63,13 @@ pub fn fill(
   groupings: [List<Size>] = [[]],
   reuse_limit: ReuseLimit = :unlimited,
 ) -> List<Outcome> fails Problem {
+  // Malformed input is refused, and nothing else is but a distance that's NaN.
+  claim if is_well_formed(records, groupings, reuse_limit) {
+    succeeds or fails :nan_distance(_, _)
+  } else {
+    fails
+  }
+
   // Observed values never change, and one record that was given complete fills all of the gaps.
   claim if succeeds {
     result.size == records.size

@@ -26,9 +26,7 @@ Problem is Shown {
 }
 
 fn check_records(records: [List<Value?>]) fails Problem {
-  claim if succeeds {
-    every record in records { record.size == records[0].size }
-  }
+  claim succeeds == are_sound(records)
 
   for at, record in records {
     if record.size != records[0].size { fail :wrong_size(at, record.size, records[0].size) }
@@ -42,6 +40,8 @@ fn check_records(records: [List<Value?>]) fails Problem {
 }
 
 fn check_groupings(groupings: [List<Size>], records: [List<Value?>]) fails Problem {
+  claim succeeds == (groupings.size > 0 and have_fields(records, groupings))
+
   // This looks like "don't group", but would leave every record unfilled.
   if groupings.is_empty() { fail :no_groupings }
   first = records.first() else return

@@ -49,3 +49,28 @@ pub spec fn ReuseLimit.allows(self, donor: Int, times: Int) -> Bool {
     :per_record(limits) => 0 <= donor < limits.size and times <= limits[donor]
   }
 }
+
+pub spec fn has_nan(record: [Value?]) -> Bool {
+  any value in record { value is some(:number(number)) and number.is_nan() }
+}
+
+pub spec fn is_well_formed(
+  records: [List<Value?>],
+  groupings: [List<Size>],
+  reuse_limit: ReuseLimit,
+) -> Bool {
+  are_sound(records)
+    and groupings.size > 0
+    and have_fields(records, groupings)
+    and if reuse_limit is :per_record(limits) { limits.size == records.size } else { true }
+}
+
+pub spec fn are_sound(records: [List<Value?>]) -> Bool {
+  every record in records { record.size == records[0].size and not has_nan(record) }
+}
+
+pub spec fn have_fields(records: [List<Value?>], groupings: [List<Size>]) -> Bool {
+  records.size == 0 or every fields in groupings {
+    every field in fields { field < records[0].size }
+  }
+}

@@ -52,6 +52,7 @@ fn Pool.outcome_for(
 ) -> Outcome fails Problem {
   proved require position < records.size and uses_left.size == records.size and @holds(records)
   proved require every other in records { other.size == records[0].size }
+  claim succeeds or fails :nan_distance(_, _)
   claim if succeeds { is_faithful(records, records[position], result) }
   claim if succeeds and result is :filled(filled) {
     is_valid(filled.values) and uses_left[filled.donor] > 0
@@ -107,6 +108,7 @@ fn Pool.candidates(
   uses_left: [Size],
   distance: pure fn([Value?], [Value]) -> F64?,
 ) -> List<Candidate> fails Problem {
+  claim succeeds or fails :nan_distance(_, _)
   claim if succeeds {
     every candidate in result {
       candidate.donor < uses_left.size and uses_left[candidate.donor] > 0
