@@ -3,7 +3,7 @@
 
 pub module
 
-part groups, input, rules, search
+part groups, input, lemmas, rules, search
 
 // What a field holds. A record is a list of optional values, in which none is a gap. Records and
 // fields are both known by their positions, counted from 0.
@@ -88,6 +88,24 @@ pub fn fill(
     every donor in 0..records.size { reuse_limit.allows(donor, times_used(result, donor)) }
   }
 
+  // A filled record's donor is in its group at the level given, and at the distance given.
+  claim if succeeds {
+    every at in 0..records.size {
+      is_as_reported(records, groupings, records[at], result[at], distance, is_valid)
+    }
+  }
+
+  // No donor that would do, and that earlier records hadn't used up, is better than what it got.
+  claim if succeeds {
+    every at in 0..records.size {
+      every donor in 0..records.size {
+        if reuse_limit.allows(donor, times_used(result[..at], donor) + 1) {
+          is_no_better(records, groupings, records[at], donor, result[at], distance, is_valid)
+        }
+      }
+    }
+  }
+
   check_records(records)
   check_groupings(groupings, records)
   check_reuse_limit(reuse_limit, records)
@@ -103,6 +121,18 @@ pub fn fill(
 
     invariant every donor in 0..records.size {
       uses_left[donor] + times_used(outcomes, donor) == reuse_limit.allowance(donor, records.size)
+    }
+
+    invariant every i in 0..at {
+      is_as_reported(records, groupings, records[i], outcomes[i], distance, is_valid)
+    }
+
+    invariant every i in 0..at {
+      every donor in 0..records.size {
+        if reuse_limit.allows(donor, times_used(outcomes[..i], donor) + 1) {
+          is_no_better(records, groupings, records[i], donor, outcomes[i], distance, is_valid)
+        }
+      }
     }
 
     outcome = pool.outcome_for(records, at, uses_left, distance, is_valid)

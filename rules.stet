@@ -50,6 +50,87 @@ pub spec fn ReuseLimit.allows(self, donor: Int, times: Int) -> Bool {
   }
 }
 
+// The donor is a complete record that has the same value as this one in each of the fields.
+pub spec fn is_in_group(
+  records: [List<Value?>],
+  record: [Value?],
+  fields: [Size],
+  donor: Int,
+) -> Bool {
+  0 <= donor < records.size
+    and not has_gap(records[donor])
+    and every field in fields { record.get(field) == records[donor].get(field) }
+}
+
+// A complete record's values. The 0 is only there to give this an answer for every record.
+pub spec fn values_in(record: [Value?]) -> List<Value> {
+  claim result.size == record.size
+
+  record.map(value => value else Value.number(0))
+}
+
+pub spec fn as_filled(record: [Value?], donor: [Value]) -> List<Value> {
+  claim result.size == record.size
+
+  range_list(0, record.size).map(field => {
+    if record.get(field) is some(some(value)) {
+      value
+    } else {
+      donor.get(field) else Value.number(0)
+    }
+  })
+}
+
+// The distance to a complete record, or none if the distance or the check rejects it as a donor.
+pub spec fn offer(
+  record: [Value?],
+  donor: [Value?],
+  distance: pure fn([Value?], [Value]) -> F64?,
+  is_valid: pure fn([Value]) -> Bool,
+) -> F64? {
+  values = values_in(donor)
+  if is_valid(as_filled(record, values)) { distance(record, values) } else { none }
+}
+
+// The record was filled from an earlier level, or from this one at no greater distance.
+pub spec fn Outcome.is_as_good_as(self, level: Int, distance: F64) -> Bool {
+  self is :filled(filled)
+    and (filled.level < level or (filled.level == level and filled.distance <= distance))
+}
+
+pub spec fn is_as_reported(
+  records: [List<Value?>],
+  groupings: [List<Size>],
+  record: [Value?],
+  outcome: Outcome,
+  distance: pure fn([Value?], [Value]) -> F64?,
+  is_valid: pure fn([Value]) -> Bool,
+) -> Bool {
+  :filled(filled) = outcome else return true
+  filled.level < groupings.size
+    and is_in_group(records, record, groupings[filled.level], filled.donor)
+    and offer(record, records[filled.donor], distance, is_valid) == some(filled.distance)
+}
+
+// If the donor would do at some level, the outcome is at least as good, and so isn't unfilled.
+pub spec fn is_no_better(
+  records: [List<Value?>],
+  groupings: [List<Size>],
+  record: [Value?],
+  donor: Int,
+  outcome: Outcome,
+  distance: pure fn([Value?], [Value]) -> F64?,
+  is_valid: pure fn([Value]) -> Bool,
+) -> Bool {
+  if not has_gap(record) { return true }
+  every level in 0..groupings.size {
+    if is_in_group(records, record, groupings[level], donor)
+        and offer(record, records[donor], distance, is_valid) is some(offered) {
+      outcome.is_as_good_as(level, offered)
+    }
+  }
+}
+
 pub spec fn has_nan(record: [Value?]) -> Bool {
   any value in record { value is some(:number(number)) and number.is_nan() }
 }

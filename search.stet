@@ -7,18 +7,9 @@ type Pool { donors: List<List<Value>?>, levels: List<Groups> }
 
 data Candidate { donor: Size, distance: F64 }
 
-spec fn Pool.holds(self, records: [List<Value?>]) -> Bool {
-  @donors.size == records.size and every at in 0..records.size {
-    if @donors[at] is some(values) {
-      is_complete_as(records[at], values)
-    } else {
-      has_gap(records[at])
-    }
-  }
-}
-
 fn Pool.new(records: [List<Value?>], groupings: [List<Size>]) -> Pool {
-  claim result.holds(records)
+  proved require are_sound(records) and have_fields(records, groupings)
+  claim result.holds(records) and result.groupings() == groupings
 
   donors = records.map(complete_values)
   var positions = List<Size>()
@@ -32,6 +23,7 @@ fn Pool.new(records: [List<Value?>], groupings: [List<Size>]) -> Pool {
 // Returns none if the record has a gap.
 fn complete_values(record: [Value?]) -> List<Value>? {
   claim if result is some(values) { is_complete_as(record, values) } else { has_gap(record) }
+  claim if result is some(values) { identical(values, values_in(record)) }
 
   var values = List<Value>()
   for value in record { values.push(try value) }
@@ -51,19 +43,49 @@ fn Pool.outcome_for(
   is_valid: pure fn([Value]) -> Bool,
 ) -> Outcome fails Problem {
   proved require position < records.size and uses_left.size == records.size and @holds(records)
-  proved require every other in records { other.size == records[0].size }
+  proved require are_sound(records)
   claim succeeds or fails :nan_distance(_, _)
   claim if succeeds { is_faithful(records, records[position], result) }
   claim if succeeds and result is :filled(filled) {
     is_valid(filled.values) and uses_left[filled.donor] > 0
   }
 
+  claim if succeeds {
+    is_as_reported(records, @groupings(), records[position], result, distance, is_valid)
+  }
+
+  claim if succeeds {
+    every donor in 0..records.size {
+      if uses_left[donor] > 0 {
+        is_no_better(records, @groupings(), records[position], donor, result, distance, is_valid)
+      }
+    }
+  }
+
   if @donors[position] is some(values) { return :complete(values) }
   record = records[position]
   for level, groups in @levels {
+    invariant every earlier in 0..level {
+      every donor in 0..records.size {
+        if uses_left[donor] > 0 and is_in_group(records, record, @groupings()[earlier], donor) {
+          offer(record, records[donor], distance, is_valid) is none
+        }
+      }
+    }
+
+    proof lists_the_group(groups, records, position)
     candidates = @candidates(position, record, groups.donors_for(record), uses_left, distance)
-    chosen = nearest_passing(candidates, donor => is_valid(merged(record, @values_of(donor))))
-      else continue
+    prove every donor in 0..records.size {
+      if uses_left[donor] > 0
+          and is_in_group(records, record, groups.fields, donor)
+          and offer(record, records[donor], distance, is_valid) is some(offered) {
+        @would_pass(record, donor, is_valid) and any candidate in candidates {
+          candidate.donor == donor and candidate.distance == offered
+        }
+      }
+    }
+
+    chosen = @nearest_passing(record, candidates, is_valid) else continue
     return :filled(Filled {
       values: merged(record, @values_of(chosen.donor)),
       is_borrowed: record.map(value => value is none),
@@ -93,7 +115,7 @@ fn Pool.why_unfilled(
     for donor in groups.donors_for(record) {
       reason = :all_rejected
       if uses_left[donor] > 0 or @measure(position, record, donor, distance) is none { continue }
-      if is_valid(merged(record, @values_of(donor))) { return :used_up }
+      if @passes(record, donor, is_valid) { return :used_up }
     }
   }
 
@@ -111,7 +133,21 @@ fn Pool.candidates(
   claim succeeds or fails :nan_distance(_, _)
   claim if succeeds {
     every candidate in result {
-      candidate.donor < uses_left.size and uses_left[candidate.donor] > 0
+      group.has(candidate.donor)
+        and candidate.donor < uses_left.size
+        and uses_left[candidate.donor] > 0
+        and @donors.get(candidate.donor) is some(some(values))
+        and distance(record, values) == some(candidate.distance)
+    }
+  }
+
+  claim if succeeds {
+    every donor in group {
+      if uses_left.get(donor) != some(0)
+          and @donors.get(donor) is some(some(values))
+          and distance(record, values) is not none {
+        any candidate in result { candidate.donor == donor }
+      }
     }
   }
 
@@ -139,28 +175,40 @@ fn Pool.measure(
   measured
 }
 
-// The nearest of all usually passes. Trying it first saves building and checking a filled record
-// for each candidate that's merely the nearest so far, which in sorted data is half of them.
-fn nearest_passing(candidates: [Candidate], passes: pure fn(Size) -> Bool) -> Candidate? {
-  first = try nearest(candidates, _ => true)
-  if passes(first.donor) { first } else { nearest(candidates, passes) }
-}
-
 // A tie goes to the earlier candidate.
-fn nearest(candidates: [Candidate], passes: pure fn(Size) -> Bool) -> Candidate? {
-  claim if result is some(chosen) {
-    passes(chosen.donor) and any candidate in candidates { identical(candidate, chosen) }
-  }
+fn Pool.nearest_passing(
+  self,
+  record: [Value?],
+  candidates: [Candidate],
+  is_valid: pure fn([Value]) -> Bool,
+) -> Candidate? {
+  proved require every candidate in candidates { not candidate.distance.is_nan() }
+  claim @is_nearest(result, record, candidates, is_valid)
+
+  // The nearest of all usually passes. Trying it first saves building and checking a filled record
+  // for each candidate that's merely the nearest so far, which in sorted data is half of them.
+  nearest = try candidates.min_by(candidate => candidate.distance)
+  if @passes(record, nearest.donor, is_valid) { return nearest }
 
   var best: Candidate? = none
-  for candidate in candidates {
+  for at, candidate in candidates {
+    invariant @is_nearest(best, record, candidates[..at], is_valid)
+
     if best is some(held) and held.distance <= candidate.distance { continue }
-    if passes(candidate.donor) { best = candidate }
+    if @passes(record, candidate.donor, is_valid) { best = candidate }
   }
 
   best
 }
 
+fn Pool.passes(self, record: [Value?], donor: Size, is_valid: pure fn([Value]) -> Bool) -> Bool {
+  claim result == @would_pass(record, donor, is_valid)
+
+  is_valid(merged(record, @values_of(donor)))
+}
+
 fn merged(record: [Value?], donor: [Value]) -> List<Value> {
+  claim identical(result, as_filled(record, donor))
+
   List.filled_by(record.size, field => record[field] else donor[field])
 }

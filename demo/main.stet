@@ -27,12 +27,16 @@ fn read_cell(column: Size, cell: Str) -> Value? {
 
 // If the record's age is itself a gap, all donors are equally near.
 fn years_apart(record: [Value?], donor: [Value]) -> F64 {
-  if record[age] is some(:number(a)) and donor[age] is :number(b) { (a - b).abs() } else { 0 }
+  if record.get(age) is some(some(:number(a))) and donor.get(age) is some(:number(b)) {
+    (a - b).abs()
+  } else {
+    0
+  }
 }
 
 fn no_child_works(person: [Value]) -> Bool {
-  is_child = person[age] is :number(years) and years < 16
-  not is_child or (person[hours] == :number(0) and person[income] == :number(0))
+  is_child = person.get(age) is some(:number(years)) and years < 16
+  not is_child or (person.get(hours) == :number(0) and person.get(income) == :number(0))
 }
 
 // A record's cells, and then a remark.

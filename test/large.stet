@@ -28,11 +28,15 @@ fn survey(size: Size, towns: Size) -> List<List<Value?>> {
 }
 
 fn years_apart(record: [Value?], donor: [Value]) -> F64? {
-  if record[age] is some(:number(a)) and donor[age] is :number(b) { (a - b).abs() } else { none }
+  if record.get(age) is some(some(:number(a))) and donor.get(age) is some(:number(b)) {
+    (a - b).abs()
+  } else {
+    none
+  }
 }
 
 fn no_child_earns(person: [Value]) -> Bool {
-  person[age] is :number(years) and (years >= 16 or person[income] == :number(0))
+  person.get(age) is some(:number(years)) and (years >= 16 or person.get(income) == :number(0))
 }
 
 fn check_outcomes(records: [List<Value?>], outcomes: [Outcome]) {

@@ -1,0 +1,107 @@
+// What the proofs know about the search's own data. None of this is compiled.
+
+part of hotdeck
+
+spec fn key_of(record: [Value?], fields: [Size]) -> List<KeyPart> {
+  fields.map(field => if field < record.size { key_part(record[field]) } else { KeyPart.gap })
+}
+
+spec fn Groups.listed_for(self, record: [Value?]) -> [Size] {
+  donors = @donors_by_key.get(key_of(record, @fields)) else return []
+  donors
+}
+
+// Each complete record is listed under its key, and nothing else is listed.
+spec fn Groups.indexes(self, records: [List<Value?>]) -> Bool {
+  (every donor in 0..records.size {
+    has_gap(records[donor]) or @listed_for(records[donor]).has(donor)
+  })
+    and every key, donors in @donors_by_key {
+      every donor in donors {
+        donor < records.size
+          and not has_gap(records[donor])
+          and key_of(records[donor], @fields) == key
+      }
+    }
+}
+
+proof fn key_parts_agree(a: Value?, b: Value?) {
+  require not (a is some(:number(number)) and number.is_nan())
+  claim (key_part(a) == key_part(b)) == (a == b)
+}
+
+proof fn keys_agree(a: [Value?], b: [Value?], fields: [Size]) {
+  require not has_nan(a) and a.size == b.size
+  claim (key_of(a, fields) == key_of(b, fields))
+    == every field in fields { a.get(field) == b.get(field) }
+
+  prove every field in 0..a.size {
+    (key_part(a[field]) == key_part(b[field])) == (a[field] == b[field])
+  } by {
+    key_parts_agree(a[field], b[field])
+  }
+
+  prove every i in 0..fields.size {
+    (key_of(a, fields)[i] == key_of(b, fields)[i]) == (a.get(fields[i]) == b.get(fields[i]))
+  }
+}
+
+spec fn Pool.holds(self, records: [List<Value?>]) -> Bool {
+  @donors.size == records.size
+    and (every groups in @levels { groups.indexes(records) })
+    and every at in 0..records.size {
+      if @donors[at] is some(values) {
+        is_complete_as(records[at], values) and identical(values, values_in(records[at]))
+      } else {
+        has_gap(records[at])
+      }
+    }
+}
+
+spec fn Pool.groupings(self) -> List<List<Size>> { @levels.map(groups => groups.fields) }
+
+proof fn lists_the_group(groups: Groups, records: [List<Value?>], position: Size) {
+  require groups.indexes(records) and are_sound(records) and position < records.size
+
+  spec record = records[position]
+  claim every donor in groups.listed_for(record) {
+    is_in_group(records, record, groups.fields, donor)
+  }
+
+  claim every donor in 0..records.size {
+    if is_in_group(records, record, groups.fields, donor) { groups.listed_for(record).has(donor) }
+  }
+
+  prove every donor in 0..records.size {
+    has_gap(records[donor])
+      or (key_of(record, groups.fields) == key_of(records[donor], groups.fields))
+        == is_in_group(records, record, groups.fields, donor)
+  } by {
+    keys_agree(record, records[donor], groups.fields)
+  }
+}
+
+spec fn Pool.would_pass(
+  self,
+  record: [Value?],
+  donor: Int,
+  is_valid: pure fn([Value]) -> Bool,
+) -> Bool {
+  @donors.get(donor) is some(some(values)) and is_valid(as_filled(record, values))
+}
+
+spec fn Pool.is_nearest(
+  self,
+  best: Candidate?,
+  record: [Value?],
+  candidates: [Candidate],
+  is_valid: pure fn([Value]) -> Bool,
+) -> Bool {
+  chosen = best
+    else return every other in candidates { not @would_pass(record, other.donor, is_valid) }
+  @would_pass(record, chosen.donor, is_valid)
+    and (any candidate in candidates { identical(candidate, chosen) })
+    and every other in candidates {
+      if @would_pass(record, other.donor, is_valid) { chosen.distance <= other.distance }
+    }
+}
