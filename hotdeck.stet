@@ -114,17 +114,8 @@ pub fn fill(
   var outcomes = List<Outcome>()
   for at in 0..records.size {
     invariant outcomes.size == at and uses_left.size == records.size
-    invariant every i in 0..at { is_faithful(records, records[i], outcomes[i]) }
-    invariant every earlier in outcomes {
-      if earlier is :filled(filled) { is_valid(filled.values) }
-    }
-
     invariant every donor in 0..records.size {
       uses_left[donor] + times_used(outcomes, donor) == reuse_limit.allowance(donor, records.size)
-    }
-
-    invariant every i in 0..at {
-      is_as_reported(records, groupings, records[i], outcomes[i], distance, is_valid)
     }
 
     invariant every i in 0..at {

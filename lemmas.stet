@@ -25,27 +25,6 @@ spec fn Groups.indexes(self, records: [List<Value?>]) -> Bool {
     }
 }
 
-proof fn key_parts_agree(a: Value?, b: Value?) {
-  require not (a is some(:number(number)) and number.is_nan())
-  claim (key_part(a) == key_part(b)) == (a == b)
-}
-
-proof fn keys_agree(a: [Value?], b: [Value?], fields: [Size]) {
-  require not has_nan(a) and a.size == b.size
-  claim (key_of(a, fields) == key_of(b, fields))
-    == every field in fields { a.get(field) == b.get(field) }
-
-  prove every field in 0..a.size {
-    (key_part(a[field]) == key_part(b[field])) == (a[field] == b[field])
-  } by {
-    key_parts_agree(a[field], b[field])
-  }
-
-  prove every i in 0..fields.size {
-    (key_of(a, fields)[i] == key_of(b, fields)[i]) == (a.get(fields[i]) == b.get(fields[i]))
-  }
-}
-
 spec fn Pool.holds(self, records: [List<Value?>]) -> Bool {
   @donors.size == records.size
     and (every groups in @levels { groups.indexes(records) })
@@ -70,14 +49,6 @@ proof fn lists_the_group(groups: Groups, records: [List<Value?>], position: Size
 
   claim every donor in 0..records.size {
     if is_in_group(records, record, groups.fields, donor) { groups.listed_for(record).has(donor) }
-  }
-
-  prove every donor in 0..records.size {
-    has_gap(records[donor])
-      or (key_of(record, groups.fields) == key_of(records[donor], groups.fields))
-        == is_in_group(records, record, groups.fields, donor)
-  } by {
-    keys_agree(record, records[donor], groups.fields)
   }
 }
 

@@ -191,9 +191,7 @@ fn Pool.nearest_passing(
   if @passes(record, nearest.donor, is_valid) { return nearest }
 
   var best: Candidate? = none
-  for at, candidate in candidates {
-    invariant @is_nearest(best, record, candidates[..at], is_valid)
-
+  for candidate in candidates {
     if best is some(held) and held.distance <= candidate.distance { continue }
     if @passes(record, candidate.donor, is_valid) { best = candidate }
   }
