@@ -12,3 +12,8 @@
 4. No donor is used more often than its limit allows.
 5. A donor is a record that was complete when I gave it, and never one that was filled.
 6. A record gets the nearest donor that will do, from the first of its groups that has one. It stays unfilled only if none of them does.
+
+## Other rules
+- Records share a group when their values are equal. Text is compared exactly, case and spaces included; 0 and -0 are one number; and the text "1" isn't the number 1.
+- Only none is a gap. Empty text is an observed value.
+- A distance may be negative or infinite. An infinite one doesn't rule a donor out.

@@ -63,7 +63,7 @@ pub fn fill(
   groupings: [List<Size>] = [[]],
   reuse_limit: ReuseLimit = :unlimited,
 ) -> List<Outcome> fails Problem {
-  // Malformed input is refused, and nothing else is but a distance that's NaN.
+  // Malformed input is refused, and the only other failure is the report of a NaN distance.
   claim if is_well_formed(records, groupings, reuse_limit) {
     succeeds or fails :nan_distance(_, _)
   } else {

@@ -1,5 +1,5 @@
 // A function that takes closures is proved for the ones that it's given. Those here look their
-// answers up in arbitrary tables, so they stand for whatever a caller's closures might answer.
+// answers up in arbitrary tables, so they stand for any that give equal answers for equal records.
 
 import ./hotdeck { Outcome, ReuseLimit, Value }
 
