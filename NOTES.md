@@ -4,6 +4,7 @@
 - **May a complete record that fails the check be a donor?** The spec asks only that a donor is complete and that the filled record passes, so it may. Some statistical offices bar such donors. A caller can do that by having the distance return none for them.
 - **Who gets a donor that several records want?** The spec doesn't say. Records are served in input order, and a choice is never undone. So a record can be left unfilled though another assignment would have filled them all.
 - **What is the group of a record that lacks a grouping field?** It's taken to be unknown, so each grouping that names the field is passed over for that record.
+- **When does a NaN distance count?** The spec doesn't say. It fails the call if the donor has uses left, and is in a group that the search reaches for that record, whatever the check would say. A donor that's used up, or whose limit is 0, can't be chosen, so it never fails the call. For an unfilled record's reason, a NaN to such a donor is a rejection, since a higher limit wouldn't let it fill the record.
 
 ## Rules that must always hold
 1. A value that I observed never changes, and no record is lost or moved.

@@ -74,7 +74,7 @@ There's one outcome for each record, in the same order.
 | `:filled` | The `values`, `is_borrowed` for each of them, the `donor`'s position, its `distance`, and the `level`, which is the position of the grouping that gave it. |
 | `:unfilled` | The `values` as they were given, and a `reason`: `:no_donors` in its groups, `:all_rejected` by the distance or the check, or `:used_up`. |
 
-`fill` fails with a `Problem` if the records differ in size, a value or a measured distance is NaN, there are no groupings, a grouping names a field that isn't there, or a list of limits has the wrong size.
+`fill` fails with a `Problem` if the records differ in size, a value is NaN, there are no groupings, a grouping names a field that isn't there, or a list of limits has the wrong size. It also fails if the distance is NaN to a donor that has uses left, in a group that the search reaches for that record. A NaN distance to a used-up donor counts as a rejection.
 
 - **Order matters.** Records are served in the order given, so put those that matter most first when donors are scarce. Of equally near donors the earliest wins, so shuffle the records first if their order could bias that.
 - **Complete records aren't checked.** To bar donors that fail your check, have the distance return none for them.

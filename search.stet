@@ -97,25 +97,26 @@ fn Pool.outcome_for(
 
   :unfilled(Unfilled {
     values: record,
-    reason: @why_unfilled(position, record, uses_left, distance, is_valid),
+    reason: @why_unfilled(record, uses_left, distance, is_valid),
   })
 }
 
-// Only the used-up donors are tried, since the search has rejected all the others.
+// Only the used-up donors are tried, since the search has rejected all the others. None of them can
+// be chosen, so a NaN distance doesn't fail the call. It only means that the donor wouldn't do.
 fn Pool.why_unfilled(
   self,
-  position: Size,
   record: [Value?],
   uses_left: [Size],
   distance: pure fn([Value?], [Value]) -> F64?,
   is_valid: pure fn([Value]) -> Bool,
-) -> Reason fails Problem {
+) -> Reason {
   var reason = Reason.no_donors
   for groups in @levels {
     for donor in groups.donors_for(record) {
       reason = :all_rejected
-      if uses_left[donor] > 0 or @measure(position, record, donor, distance) is none { continue }
-      if @passes(record, donor, is_valid) { return :used_up }
+      if uses_left[donor] > 0 { continue }
+      measured = distance(record, @values_of(donor)) else continue
+      if not measured.is_nan() and @passes(record, donor, is_valid) { return :used_up }
     }
   }
 
