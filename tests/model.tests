@@ -1,9 +1,17 @@
 // Compares `fill` with a slow model, which is written from the spec and shares no code with it.
 
-import hotdeck { Filled, Outcome, Reason, ReuseLimit, Unfilled, Value, fill }
+import hotdeck { Filled, Outcome, Problem, Reason, ReuseLimit, Unfilled, Value, fill }
 import random
 
-data Case { records: List<List<Value?>>, groupings: List<List<Size>>, limit: ReuseLimit, salt: Int }
+data Case {
+  records: List<List<Value?>>,
+  groupings: List<List<Size>>,
+  limit: ReuseLimit,
+  salt: Int,
+  has_odd_distances: Bool = false,
+}
+
+type Ending = outcomes(List<Outcome>) | problem(Problem)
 
 // There are few values, so that groups overlap, distances tie and donors run out.
 const some_values: List<Value?> = [
@@ -14,6 +22,8 @@ const some_values: List<Value?> = [
   :number(0.0),
   :number(-0.0),
 ]
+
+const odd_distances: List<F64> = [0.0 / 0.0, -0.0, F64.infinity(), -F64.infinity()]
 
 fn random_case(seed: u64) -> Case {
   var rng = random.new(seed)
@@ -35,6 +45,8 @@ fn random_case(seed: u64) -> Case {
   Case { records, groupings, limit, salt: rng.below(1000) }
 }
 
+fn odd_case(seed: u64) -> Case { Case { ..random_case(seed), has_odd_distances: true } }
+
 // An arbitrary number that depends on all of the text.
 fn Case.scramble(self, text: Str) -> Int {
   var hash = @salt
@@ -43,7 +55,9 @@ fn Case.scramble(self, text: Str) -> Int {
 }
 
 fn Case.distance(self, record: [Value?], donor: [Value]) -> F64? {
-  number = @scramble("{record}{donor}") % 4
+  hash = @scramble("{record}{donor}")
+  if @has_odd_distances and odd_distances.get(hash % 31) is some(odd) { return odd }
+  number = hash % 4
   if number == 3 { none } else { F64(number - 1) }
 }
 
@@ -63,11 +77,17 @@ fn Case.expected(self, record: [Value?], earlier: [Outcome]) -> Outcome {
   if not record.has(none) { return :complete(record.filter_map(value => value)) }
   var ways = List<Filled>(), reason = Reason.no_donors
   for level, fields in @groupings {
+    is_reached = ways.is_empty()
     for donor, other in @records {
       if other.has(none) or fields.any(field => other[field] != record[field]) { continue }
       if reason == :no_donors { reason = :all_rejected }
       var values = other.filter_map(value => value)
       distance = @distance(record, values) else continue
+      if distance.is_nan() {
+        if not is_reached or @is_used_up(donor, earlier) { continue }
+        fail Problem.nan_distance(earlier.size, donor)
+      }
+
       for field, value in record {
         if value is some(observed) { values[field] = observed }
       }
@@ -85,15 +105,33 @@ fn Case.expected(self, record: [Value?], earlier: [Outcome]) -> Outcome {
   :filled(best)
 }
 
+fn Case.expected_outcomes(self) -> List<Outcome> {
+  var expected = List<Outcome>()
+  for record in @records { expected.push(@expected(record, expected)) }
+  expected
+}
+
 fn Case.outcomes(self) -> List<Outcome> {
   fill(@records, (a, b) => @distance(a, b), record => @is_valid(record), @groupings, @limit)
 }
 
 test "fill agrees with the model" (seed: u64) {
   case = random_case(seed)
-  var expected = List<Outcome>()
-  for record in case.records { expected.push(case.expected(record, expected)) }
-  expect case.outcomes() == expected
+  expect case.outcomes() == case.expected_outcomes()
+}
+
+fn ending_of(run: fn() -> List<Outcome> fails Problem) -> Ending {
+  Ending.outcomes(run()) catch problem { Ending.problem(problem) }
+}
+
+test "fill agrees with the model when some distances are NaN, infinite or -0" (seed: u64) {
+  case = odd_case(seed)
+  expect ending_of(() => case.outcomes()) == ending_of(() => case.expected_outcomes())
+}
+
+test "many of the cases with odd distances fail, and many don't" {
+  endings = List.filled_by(100, seed => ending_of(() => odd_case(u64(seed)).outcomes()))
+  expect 20 <= endings.count(ending => ending is :problem(_)) <= 80
 }
 
 test "the random cases reach every level and every reason" {
