@@ -87,11 +87,11 @@ Whenever `fill` returns outcomes:
 - A donor was complete as it was given, so a filled record never becomes one.
 - Every filled record passes the check. The search runs your check on each before it accepts it.
 - No donor exceeds its limit.
-- A record's donor comes from the first grouping that has one that will do, and is the nearest there, leaving out those that earlier records used up. A record stays unfilled only if no grouping has one.
+- A record's donor comes from the first grouping that has one that will do, and is the nearest there, leaving out those that earlier records used up. A tie goes to the earliest donor. A record stays unfilled only if no grouping has one.
 
 It's also proved to refuse the malformed records, groupings and limits listed above, and to fail in no other way than by reporting a NaN distance.
 
 The claims are on `fill`, in terms that rules.stet defines. They're proved for the demo's distance and check, and for any that can be written as a table of answers (proved.stet). That leaves out functions that panic, or that tell 0 from -0.
 
 ## What's only tested
-Examples, and a comparison with a slow model on random tables, cover the rest: that a tie goes to the earliest donor, the reason for an unfilled record, what a `Problem` says, that a NaN distance is reported only when there is one, and that `fill` ends without a panic. Some of its indexes are checked at run time.
+Examples, and a comparison with a slow model on random tables, cover the rest: the reason for an unfilled record, what a `Problem` says, that a NaN distance is reported only when there is one, and that `fill` ends without a panic. Some of its indexes are checked at run time.

@@ -10,6 +10,7 @@ type Groups { fields: List<Size>, donors_by_key: Map<List<KeyPart>, List<Size>> 
 type KeyPart = gap | text(Text) | number(u64)
 
 fn Groups.new(records: [List<Value?>], donors: [Size], fields: [Size]) -> Groups {
+  proved require is_rising(donors)
   proved require every donor in donors { donor < records.size and not has_gap(records[donor]) }
   proved require every donor in 0..records.size { has_gap(records[donor]) or donors.has(donor) }
   proved require every record in records {

@@ -96,6 +96,7 @@ pub fn fill(
   }
 
   // No donor that would do, and that earlier records hadn't used up, is better than what it got.
+  // The earlier level is better, then the nearer donor, and in a tie the earlier donor.
   claim if succeeds {
     every at in 0..records.size {
       every donor in 0..records.size {

@@ -11,11 +11,24 @@ spec fn Groups.listed_for(self, record: [Value?]) -> [Size] {
   donors
 }
 
-// Each complete record is listed under its key, and nothing else is listed.
+spec fn is_rising(positions: [Size]) -> Bool {
+  every j in 0..positions.size {
+    every i in 0..j { positions[i] < positions[j] }
+  }
+}
+
+spec fn are_in_order(candidates: [Candidate]) -> Bool {
+  every j in 0..candidates.size {
+    every i in 0..j { candidates[i].donor < candidates[j].donor }
+  }
+}
+
+// Each complete record is listed under its key, in rising order, and nothing else is listed.
 spec fn Groups.indexes(self, records: [List<Value?>]) -> Bool {
   (every donor in 0..records.size {
     has_gap(records[donor]) or @listed_for(records[donor]).has(donor)
   })
+    and (every _, donors in @donors_by_key { is_rising(donors) })
     and every key, donors in @donors_by_key {
       every donor in donors {
         donor < records.size
@@ -73,6 +86,9 @@ spec fn Pool.is_nearest(
   @would_pass(record, chosen.donor, is_valid)
     and (any candidate in candidates { identical(candidate, chosen) })
     and every other in candidates {
-      if @would_pass(record, other.donor, is_valid) { chosen.distance <= other.distance }
+      if @would_pass(record, other.donor, is_valid) {
+        chosen.distance < other.distance
+          or (chosen.distance == other.distance and chosen.donor <= other.donor)
+      }
     }
 }

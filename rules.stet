@@ -92,10 +92,12 @@ pub spec fn offer(
   if is_valid(as_filled(record, values)) { distance(record, values) } else { none }
 }
 
-// The record was filled from an earlier level, or from this one at no greater distance.
-pub spec fn Outcome.is_as_good_as(self, level: Int, distance: F64) -> Bool {
-  self is :filled(filled)
-    and (filled.level < level or (filled.level == level and filled.distance <= distance))
+// The record was filled from an earlier level, or from this one by a nearer donor, or by one that's
+// equally near and no later among the records.
+pub spec fn Outcome.is_as_good_as(self, level: Int, distance: F64, donor: Int) -> Bool {
+  :filled(filled) = self else return false
+  if filled.level != level { return filled.level < level }
+  filled.distance < distance or (filled.distance == distance and filled.donor <= donor)
 }
 
 pub spec fn is_as_reported(
@@ -126,7 +128,7 @@ pub spec fn is_no_better(
   every level in 0..groupings.size {
     if is_in_group(records, record, groupings[level], donor)
         and offer(record, records[donor], distance, is_valid) is some(offered) {
-      outcome.is_as_good_as(level, offered)
+      outcome.is_as_good_as(level, offered, donor)
     }
   }
 }

@@ -131,7 +131,9 @@ fn Pool.candidates(
   uses_left: [Size],
   distance: pure fn([Value?], [Value]) -> F64?,
 ) -> List<Candidate> fails Problem {
+  proved require is_rising(group)
   claim succeeds or fails :nan_distance(_, _)
+  claim if succeeds { are_in_order(result) }
   claim if succeeds {
     every candidate in result {
       group.has(candidate.donor)
@@ -184,6 +186,7 @@ fn Pool.nearest_passing(
   is_valid: pure fn([Value]) -> Bool,
 ) -> Candidate? {
   proved require every candidate in candidates { not candidate.distance.is_nan() }
+  proved require are_in_order(candidates)
   claim @is_nearest(result, record, candidates, is_valid)
 
   // The nearest of all usually passes. Trying it first saves building and checking a filled record
