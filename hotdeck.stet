@@ -107,6 +107,15 @@ pub fn fill(
     }
   }
 
+  // An unfilled record's reason is true.
+  claim if succeeds {
+    every at in 0..records.size {
+      if result[at] is :unfilled(unfilled) {
+        unfilled.reason.is_true_of(records, groupings, records[at], distance, is_valid)
+      }
+    }
+  }
+
   check_records(records)
   check_groupings(groupings, records)
   check_reuse_limit(reuse_limit, records)

@@ -74,6 +74,19 @@ spec fn Pool.would_pass(
   @donors.get(donor) is some(some(values)) and is_valid(as_filled(record, values))
 }
 
+spec fn Pool.would_lend(
+  self,
+  record: [Value?],
+  donor: Int,
+  distance: pure fn([Value?], [Value]) -> F64?,
+  is_valid: pure fn([Value]) -> Bool,
+) -> Bool {
+  @would_pass(record, donor, is_valid)
+    and @donors.get(donor) is some(some(values))
+    and distance(record, values) is some(measured)
+    and not measured.is_nan()
+}
+
 spec fn Pool.is_nearest(
   self,
   best: Candidate?,

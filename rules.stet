@@ -133,6 +133,51 @@ pub spec fn is_no_better(
   }
 }
 
+pub spec fn is_in_any_group(
+  records: [List<Value?>],
+  groupings: [List<Size>],
+  record: [Value?],
+  donor: Int,
+) -> Bool {
+  any level in 0..groupings.size { is_in_group(records, record, groupings[level], donor) }
+}
+
+// The donor could fill the record, if its limit allowed.
+pub spec fn would_do(
+  records: [List<Value?>],
+  groupings: [List<Size>],
+  record: [Value?],
+  donor: Int,
+  distance: pure fn([Value?], [Value]) -> F64?,
+  is_valid: pure fn([Value]) -> Bool,
+) -> Bool {
+  is_in_any_group(records, groupings, record, donor)
+    and offer(record, records[donor], distance, is_valid) is some(offered)
+    and not offered.is_nan()
+}
+
+// Only one of the reasons can be true of a record. That the donors which would do really are used
+// up is left to `is_no_better`.
+pub spec fn Reason.is_true_of(
+  self,
+  records: [List<Value?>],
+  groupings: [List<Size>],
+  record: [Value?],
+  distance: pure fn([Value?], [Value]) -> F64?,
+  is_valid: pure fn([Value]) -> Bool,
+) -> Bool {
+  has_donors = any donor in 0..records.size { is_in_any_group(records, groupings, record, donor) }
+  one_would_do = any donor in 0..records.size {
+    would_do(records, groupings, record, donor, distance, is_valid)
+  }
+
+  match self {
+    :no_donors => not has_donors
+    :all_rejected => has_donors and not one_would_do
+    :used_up => one_would_do
+  }
+}
+
 pub spec fn has_nan(record: [Value?]) -> Bool {
   any value in record { value is some(:number(number)) and number.is_nan() }
 }

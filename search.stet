@@ -62,6 +62,10 @@ fn Pool.outcome_for(
     }
   }
 
+  claim if succeeds and result is :unfilled(unfilled) {
+    unfilled.reason.is_true_of(records, @groupings(), records[position], distance, is_valid)
+  }
+
   if @donors[position] is some(values) { return :complete(values) }
   record = records[position]
   for level, groups in @levels {
@@ -95,6 +99,15 @@ fn Pool.outcome_for(
     })
   }
 
+  prove every level in 0..@levels.size {
+    every donor in 0..records.size {
+      @levels[level].listed_for(record).has(donor)
+        == is_in_group(records, record, @groupings()[level], donor)
+    }
+  } by {
+    lists_the_group(@levels[level], records, position)
+  }
+
   :unfilled(Unfilled {
     values: record,
     reason: @why_unfilled(record, uses_left, distance, is_valid),
@@ -110,6 +123,13 @@ fn Pool.why_unfilled(
   distance: pure fn([Value?], [Value]) -> F64?,
   is_valid: pure fn([Value]) -> Bool,
 ) -> Reason {
+  claim (result is :no_donors) == every groups in @levels { groups.listed_for(record).size == 0 }
+  claim (result is :used_up) == any groups in @levels {
+    any donor in groups.listed_for(record) {
+      uses_left.get(donor) == some(0) and @would_lend(record, donor, distance, is_valid)
+    }
+  }
+
   var reason = Reason.no_donors
   for groups in @levels {
     for donor in groups.donors_for(record) {
