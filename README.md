@@ -90,9 +90,9 @@ Whenever `fill` returns outcomes:
 - A record's donor comes from the first grouping that has one that will do, and is the nearest there, leaving out those that earlier records used up. A tie goes to the earliest donor. A record stays unfilled only if no grouping has one.
 - An unfilled record's reason is true. With `:no_donors`, none of its groups has a complete record. With `:all_rejected`, they have some, but none would do whatever the limits. With `:used_up`, at least one would do, and each that would had reached its limit by this record's turn.
 
-It's also proved to refuse the malformed records, groupings and limits listed above, and to fail in no other way than by reporting a NaN distance.
+It's also proved to refuse the malformed records, groupings and limits listed above. On any other input, it fails exactly when a distance is NaN to a donor that has uses left, in a group that the search reaches, and it then names such a record and donor. So without a NaN distance it returns outcomes.
 
 The claims are on `fill`, in terms that rules.stet defines. They're proved for the demo's distance and check, and for any that can be written as a table of answers (proved.stet). That leaves out functions that panic, or that tell 0 from -0.
 
 ## What's only tested
-Examples, and a comparison with a slow model on random tables, cover the rest: what a `Problem` says, that a NaN distance is reported only when there is one, and that `fill` ends without a panic. Some of its indexes are checked at run time.
+Examples, and a comparison with a slow model on random tables, cover the rest: what a `Problem` says, and that `fill` ends without a panic. Some of its indexes are checked at run time.

@@ -70,6 +70,22 @@ pub fn fill(
     fails
   }
 
+  // A distance that's reported is NaN, and the search had to consider that donor for that record.
+  claim if fails :nan_distance(at, donor) {
+    is_nan_that_counts(records, groupings, reuse_limit, at, donor, distance, is_valid)
+  }
+
+  // And no such distance goes unreported.
+  claim if succeeds {
+    every at in 0..records.size {
+      every donor in 0..records.size {
+        if reuse_limit.allows(donor, times_used(result[..at], donor) + 1) {
+          hides_no_nan(records, groupings, records[at], donor, result[at], distance)
+        }
+      }
+    }
+  }
+
   // Observed values never change, and one record that was given complete fills all of the gaps.
   claim if succeeds {
     result.size == records.size
@@ -132,10 +148,12 @@ pub fn fill(
       every donor in 0..records.size {
         if reuse_limit.allows(donor, times_used(outcomes[..i], donor) + 1) {
           is_no_better(records, groupings, records[i], donor, outcomes[i], distance, is_valid)
+            and hides_no_nan(records, groupings, records[i], donor, outcomes[i], distance)
         }
       }
     }
 
+    proof nan_met_counts(records, groupings, reuse_limit, outcomes, uses_left, distance, is_valid)
     outcome = pool.outcome_for(records, at, uses_left, distance, is_valid)
     if outcome is :filled(filled) { uses_left[filled.donor] -= 1 }
     outcomes.push(outcome)

@@ -87,6 +87,20 @@ spec fn Pool.would_lend(
     and not measured.is_nan()
 }
 
+// The donor has uses left, and the distance to it is NaN.
+spec fn Pool.is_left_at_nan(
+  self,
+  record: [Value?],
+  donor: Int,
+  uses_left: [Size],
+  distance: pure fn([Value?], [Value]) -> F64?,
+) -> Bool {
+  uses_left.get(donor) != some(0)
+    and @donors.get(donor) is some(some(values))
+    and distance(record, values) is some(measured)
+    and measured.is_nan()
+}
+
 spec fn Pool.is_nearest(
   self,
   best: Candidate?,
@@ -104,4 +118,53 @@ spec fn Pool.is_nearest(
           or (chosen.distance == other.distance and chosen.donor <= other.donor)
       }
     }
+}
+
+// Like `is_nan_that_counts`, but in terms of the uses left, and not the earlier outcomes.
+spec fn meets_nan(
+  records: [List<Value?>],
+  groupings: [List<Size>],
+  at: Int,
+  donor: Int,
+  uses_left: [Size],
+  distance: pure fn([Value?], [Value]) -> F64?,
+  is_valid: pure fn([Value]) -> Bool,
+) -> Bool {
+  0 <= at < records.size
+    and 0 <= donor < records.size
+    and uses_left.size == records.size
+    and has_gap(records[at])
+    and is_nan_away(records[at], records[donor], distance)
+    and uses_left[donor] > 0
+    and any level in 0..groupings.size {
+      is_in_group(records, records[at], groupings[level], donor) and every tried in 0..level {
+        every other in 0..records.size {
+          if uses_left[other] > 0 and is_in_group(records, records[at], groupings[tried], other) {
+            offer(records[at], records[other], distance, is_valid) is none
+          }
+        }
+      }
+    }
+}
+
+proof fn nan_met_counts(
+  records: [List<Value?>],
+  groupings: [List<Size>],
+  reuse_limit: ReuseLimit,
+  earlier: List<Outcome>,
+  uses_left: [Size],
+  distance: pure fn([Value?], [Value]) -> F64?,
+  is_valid: pure fn([Value]) -> Bool,
+) {
+  require are_served_in_turn(records, groupings, reuse_limit, earlier, distance, is_valid)
+  require uses_left.size == records.size and earlier.size <= 1 << 48
+  require every donor in 0..records.size {
+    (uses_left[donor] > 0) == reuse_limit.allows(donor, times_used(earlier, donor) + 1)
+  }
+
+  claim every donor in 0..records.size {
+    if meets_nan(records, groupings, earlier.size, donor, uses_left, distance, is_valid) {
+      is_nan_that_counts(records, groupings, reuse_limit, earlier.size, donor, distance, is_valid)
+    }
+  }
 }

@@ -178,6 +178,104 @@ pub spec fn Reason.is_true_of(
   }
 }
 
+pub spec fn is_nan_away(
+  record: [Value?],
+  donor: [Value?],
+  distance: pure fn([Value?], [Value]) -> F64?,
+) -> Bool {
+  distance(record, values_in(donor)) is some(measured) and measured.is_nan()
+}
+
+// The search for this record's donor got as far as this level.
+pub spec fn Outcome.reached(self, level: Int) -> Bool {
+  match self {
+    :complete(_) => false
+    :filled(filled) => level <= filled.level
+    :unfilled(_) => true
+  }
+}
+
+// If the donor is in a group that the search reached, the distance to it isn't NaN.
+pub spec fn hides_no_nan(
+  records: [List<Value?>],
+  groupings: [List<Size>],
+  record: [Value?],
+  donor: Int,
+  outcome: Outcome,
+  distance: pure fn([Value?], [Value]) -> F64?,
+) -> Bool {
+  every level in 0..groupings.size {
+    if outcome.reached(level) and is_in_group(records, record, groupings[level], donor) {
+      not is_nan_away(record, records[donor], distance)
+    }
+  }
+}
+
+// These could be the first records' outcomes: each has the best donor that was left for it.
+pub spec fn are_served_in_turn(
+  records: [List<Value?>],
+  groupings: [List<Size>],
+  reuse_limit: ReuseLimit,
+  earlier: [Outcome],
+  distance: pure fn([Value?], [Value]) -> F64?,
+  is_valid: pure fn([Value]) -> Bool,
+) -> Bool {
+  earlier.size <= records.size
+    and (every donor in 0..records.size { reuse_limit.allows(donor, times_used(earlier, donor)) })
+    and every at in 0..earlier.size {
+      is_faithful(records, records[at], earlier[at])
+        and is_as_reported(records, groupings, records[at], earlier[at], distance, is_valid)
+        and every donor in 0..records.size {
+          if reuse_limit.allows(donor, times_used(earlier[..at], donor) + 1) {
+            is_no_better(records, groupings, records[at], donor, earlier[at], distance, is_valid)
+          }
+        }
+    }
+}
+
+// After the earlier outcomes, the donor has uses left, and is in one of the record's groups. None
+// of the groups before that one has a donor left that would do.
+pub spec fn is_considered(
+  records: [List<Value?>],
+  groupings: [List<Size>],
+  reuse_limit: ReuseLimit,
+  earlier: [Outcome],
+  record: [Value?],
+  donor: Int,
+  distance: pure fn([Value?], [Value]) -> F64?,
+  is_valid: pure fn([Value]) -> Bool,
+) -> Bool {
+  reuse_limit.allows(donor, times_used(earlier, donor) + 1) and any level in 0..groupings.size {
+    is_in_group(records, record, groupings[level], donor) and every tried in 0..level {
+      every other in 0..records.size {
+        if reuse_limit.allows(other, times_used(earlier, other) + 1)
+            and is_in_group(records, record, groupings[tried], other) {
+          offer(record, records[other], distance, is_valid) is none
+        }
+      }
+    }
+  }
+}
+
+// A call that fails has no outcomes, so `earlier` stands for those that it had by then.
+pub spec fn is_nan_that_counts(
+  records: [List<Value?>],
+  groupings: [List<Size>],
+  reuse_limit: ReuseLimit,
+  at: Int,
+  donor: Int,
+  distance: pure fn([Value?], [Value]) -> F64?,
+  is_valid: pure fn([Value]) -> Bool,
+) -> Bool {
+  if not (0 <= at < records.size and 0 <= donor < records.size) { return false }
+  record = records[at]
+  has_gap(record) and is_nan_away(record, records[donor], distance) and any earlier: List<Outcome> {
+    earlier.size == at
+      and are_served_in_turn(records, groupings, reuse_limit, earlier, distance, is_valid)
+      and is_considered(records, groupings, reuse_limit, earlier, record, donor, distance, is_valid)
+  }
+}
+
 pub spec fn has_nan(record: [Value?]) -> Bool {
   any value in record { value is some(:number(number)) and number.is_nan() }
 }

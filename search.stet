@@ -45,6 +45,10 @@ fn Pool.outcome_for(
   proved require position < records.size and uses_left.size == records.size and @holds(records)
   proved require are_sound(records)
   claim succeeds or fails :nan_distance(_, _)
+  claim if fails :nan_distance(at, donor) {
+    at == position and meets_nan(records, @groupings(), at, donor, uses_left, distance, is_valid)
+  }
+
   claim if succeeds { is_faithful(records, records[position], result) }
   claim if succeeds and result is :filled(filled) {
     is_valid(filled.values) and uses_left[filled.donor] > 0
@@ -58,6 +62,7 @@ fn Pool.outcome_for(
     every donor in 0..records.size {
       if uses_left[donor] > 0 {
         is_no_better(records, @groupings(), records[position], donor, result, distance, is_valid)
+          and hides_no_nan(records, @groupings(), records[position], donor, result, distance)
       }
     }
   }
@@ -73,6 +78,7 @@ fn Pool.outcome_for(
       every donor in 0..records.size {
         if uses_left[donor] > 0 and is_in_group(records, record, @groupings()[earlier], donor) {
           offer(record, records[donor], distance, is_valid) is none
+            and not is_nan_away(record, records[donor], distance)
         }
       }
     }
@@ -86,6 +92,12 @@ fn Pool.outcome_for(
         @would_pass(record, donor, is_valid) and any candidate in candidates {
           candidate.donor == donor and candidate.distance == offered
         }
+      }
+    }
+
+    prove every donor in 0..records.size {
+      if uses_left[donor] > 0 and is_in_group(records, record, groups.fields, donor) {
+        not is_nan_away(record, records[donor], distance)
       }
     }
 
@@ -153,6 +165,14 @@ fn Pool.candidates(
 ) -> List<Candidate> fails Problem {
   proved require is_rising(group)
   claim succeeds or fails :nan_distance(_, _)
+  claim if fails :nan_distance(at, donor) {
+    at == position and group.has(donor) and @is_left_at_nan(record, donor, uses_left, distance)
+  }
+
+  claim if succeeds {
+    every donor in group { not @is_left_at_nan(record, donor, uses_left, distance) }
+  }
+
   claim if succeeds { are_in_order(result) }
   claim if succeeds {
     every candidate in result {
