@@ -92,7 +92,9 @@ Whenever `fill` returns outcomes:
 
 It's also proved to refuse the malformed records, groupings and limits listed above. On any other input, it fails exactly when a distance is NaN to a donor that has uses left, in a group that the search reaches, and it then names such a record and donor. So without a NaN distance it returns outcomes.
 
+`fill` never panics unless your distance or check does, or memory runs out. That's proved for any closures, with no guard left to test at run time, so a program that says `must not panic` can call it. It's proved to end, too.
+
 The claims are on `fill`, in terms that rules.stet defines. They're proved for the demo's distance and check, and for any that can be written as a table of answers (proved.stet). That leaves out functions that panic, or that tell 0 from -0.
 
 ## What's only tested
-Examples, and a comparison with a slow model on random tables, cover the rest: what a `Problem` says, and that `fill` ends without a panic. Some of its indexes are checked at run time.
+Examples, and a comparison with a slow model on random tables, cover the rest: what a `Problem` says.

@@ -2,35 +2,59 @@
 
 part of hotdeck
 
-// The donors, split up by one grouping. Each group lists their positions in rising order.
-type Groups { fields: List<Size>, donors_by_key: Map<List<KeyPart>, List<Size>> }
+// The donors, split up by one grouping. `members` has a group for each of the keys, in the same
+// order, which lists its donors' positions in rising order. With a Map, a guard would be left that
+// only claims can prove, and a program that must not panic couldn't call `fill`.
+type Groups { fields: List<Size>, keys: Set<List<KeyPart>>, members: List<List<Size>> }
+  where members.size == keys.size
 
 // A float can't be a Map's key, so a number goes by its bits. No donor's key has a gap, so a record
 // that lacks a grouping field finds no group.
 type KeyPart = gap | text(Text) | number(u64)
 
-fn Groups.new(records: [List<Value?>], donors: [Size], fields: [Size]) -> Groups {
-  proved require is_rising(donors)
-  proved require every donor in donors { donor < records.size and not has_gap(records[donor]) }
-  proved require every donor in 0..records.size { has_gap(records[donor]) or donors.has(donor) }
-  proved require every record in records {
-    every field in fields { field < record.size }
+fn Groups.new(
+  records: [List<Value?>],
+  donors: [List<Value>?],
+  width: Size,
+  fields: [Size],
+) -> Groups {
+  require records.all(record => record.size == width)
+  require records.is_empty() or fields.all(field => field < width)
+  proved require every at in 0..records.size { is_donor(donors, at, width) != has_gap(records[at]) }
+  claim result.fields == fields
+  claim result.indexes(records)
+  claim records.is_empty() or result.fields.all(field => field < width)
+  claim result.members.all(group => group.all(donor => is_donor(donors, donor, width)))
+
+  var keys = Set<List<KeyPart>>(), members = List<List<Size>>()
+  for at, record in records {
+    invariant members.size == keys.size
+    invariant members.all(group => group.all(donor => is_donor(donors, donor, width)))
+
+    if not is_donor(donors, at, width) { continue }
+    key = group_key(record, fields)
+    if keys.position(key) is some(group) {
+      members[group].push(at)
+    } else if keys.put(key) {
+      members.push([at])
+    }
   }
 
-  claim result.fields == fields and result.indexes(records)
-
-  Groups { fields, donors_by_key: donors.group_by(donor => group_key(records[donor], fields)) }
+  Groups { fields, keys, members }
 }
 
-fn Groups.donors_for(self, record: [Value?]) -> [Size] {
+// It's inline so that callers see the result is one of the lists that Pool's `where` describes.
+inline fn Groups.donors_for(self, record: [Value?]) -> [Size] {
+  require @fields.all(field => field < record.size)
   claim result == @listed_for(record)
 
   key = group_key(record, @fields)
-  donors = @donors_by_key.get(key) else return []
-  donors
+  group = @keys.position(key) else return []
+  @members[group]
 }
 
 fn group_key(record: [Value?], fields: [Size]) -> List<KeyPart> {
+  require fields.all(field => field < record.size)
   claim result == key_of(record, fields)
 
   fields.map(field => key_part(record[field]))

@@ -3,6 +3,8 @@
 
 pub module
 
+must not panic
+
 part groups, input, lemmas, rules, search
 
 // What a field holds. A record is a list of optional values, in which none is a gap. Records and
@@ -63,6 +65,8 @@ pub fn fill(
   groupings: [List<Size>] = [[]],
   reuse_limit: ReuseLimit = :unlimited,
 ) -> List<Outcome> fails Problem {
+  claim terminates
+
   // Malformed input is refused, and the only other failure is the report of a NaN distance.
   claim if is_well_formed(records, groupings, reuse_limit) {
     succeeds or fails :nan_distance(_, _)
@@ -163,6 +167,8 @@ pub fn fill(
 }
 
 fn ReuseLimit.allowance(self, donor: Size, record_count: Size) -> Size {
+  require if self is :per_record(limits) { donor < limits.size } else { true }
+
   match self {
     :unlimited => record_count  // Each record uses a donor once at most, so this never runs out.
     :at_most(limit) => limit

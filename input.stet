@@ -27,6 +27,7 @@ Problem is Shown {
 
 fn check_records(records: [List<Value?>]) fails Problem {
   claim succeeds == are_sound(records)
+  claim if succeeds { records.all(record => record.size == records[0].size) }
 
   for at, record in records {
     if record.size != records[0].size { fail :wrong_size(at, record.size, records[0].size) }
@@ -41,6 +42,9 @@ fn check_records(records: [List<Value?>]) fails Problem {
 
 fn check_groupings(groupings: [List<Size>], records: [List<Value?>]) fails Problem {
   claim succeeds == (groupings.size > 0 and have_fields(records, groupings))
+  claim if succeeds and records.size > 0 {
+    groupings.all(fields => fields.all(field => field < records[0].size))
+  }
 
   // This looks like "don't group", but would leave every record unfilled.
   if groupings.is_empty() { fail :no_groupings }
@@ -53,6 +57,8 @@ fn check_groupings(groupings: [List<Size>], records: [List<Value?>]) fails Probl
 }
 
 fn check_reuse_limit(reuse_limit: ReuseLimit, records: [List<Value?>]) fails Problem {
+  claim if succeeds and reuse_limit is :per_record(limits) { limits.size == records.size }
+
   if reuse_limit is :per_record(limits) and limits.size != records.size {
     fail :wrong_limit_count(limits.size, records.size)
   }

@@ -7,8 +7,8 @@ spec fn key_of(record: [Value?], fields: [Size]) -> List<KeyPart> {
 }
 
 spec fn Groups.listed_for(self, record: [Value?]) -> [Size] {
-  donors = @donors_by_key.get(key_of(record, @fields)) else return []
-  donors
+  group = @keys.position(key_of(record, @fields)) else return []
+  @members[group]
 }
 
 spec fn is_rising(positions: [Size]) -> Bool {
@@ -28,12 +28,12 @@ spec fn Groups.indexes(self, records: [List<Value?>]) -> Bool {
   (every donor in 0..records.size {
     has_gap(records[donor]) or @listed_for(records[donor]).has(donor)
   })
-    and (every _, donors in @donors_by_key { is_rising(donors) })
-    and every key, donors in @donors_by_key {
+    and (every donors in @members { is_rising(donors) })
+    and every group, donors in @members {
       every donor in donors {
         donor < records.size
           and not has_gap(records[donor])
-          and key_of(records[donor], @fields) == key
+          and key_of(records[donor], @fields) == @keys.key_at(group)
       }
     }
 }

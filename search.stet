@@ -2,22 +2,30 @@
 
 part of hotdeck
 
-// `donors` has an item for each record, which is its values if it was given complete.
-type Pool { donors: List<List<Value>?>, levels: List<Groups> }
+// `donors` has an item for each record, which is its values if it was given complete. `width` is
+// the number of fields. The `where` is why no lookup of a field or a donor needs a guard. A claim
+// wouldn't do for that, since it's proved only for the closures that this package passes.
+type Pool { width: Size, donors: List<List<Value>?>, levels: List<Groups> }
+  where levels.all(groups => donors.is_empty() or groups.fields.all(field => field < width)),
+    levels.all(
+      groups => groups.members.all(group => group.all(donor => is_donor(donors, donor, width)))
+    )
 
 data Candidate { donor: Size, distance: F64 }
 
 fn Pool.new(records: [List<Value?>], groupings: [List<Size>]) -> Pool {
-  proved require are_sound(records) and have_fields(records, groupings)
+  require records.all(record => record.size == records[0].size)
+  require records.is_empty()
+    or groupings.all(fields => fields.all(field => field < records[0].size))
+  proved require are_sound(records)
   claim result.holds(records) and result.groupings() == groupings
+  claim result.donors.size == records.size
+  claim records.all(record => record.size == result.width)
 
   donors = records.map(complete_values)
-  var positions = List<Size>()
-  for position, values in donors {
-    if values is not none { positions.push(position) }
-  }
-
-  Pool { donors, levels: groupings.map(fields => Groups.new(records, positions, fields)) }
+  width = records.first()?.size else 0
+  levels = groupings.map(fields => Groups.new(records, donors, width, fields))
+  Pool { width, donors, levels }
 }
 
 // Returns none if the record has a gap.
@@ -30,8 +38,15 @@ fn complete_values(record: [Value?]) -> List<Value>? {
   values
 }
 
+fn is_donor(donors: [List<Value>?], position: Size, width: Size) -> Bool {
+  position < donors.size and donors[position] is some(values) and values.size == width
+}
+
 fn Pool.values_of(self, donor: Size) -> [Value] {
-  @donors[donor] else panic("only a complete record is offered as a donor")
+  require donor < @donors.size and @donors[donor] is not none
+  claim @donors[donor] is some(values) and result.size == values.size
+
+  @donors[donor] else never
 }
 
 fn Pool.outcome_for(
@@ -42,17 +57,20 @@ fn Pool.outcome_for(
   distance: pure fn([Value?], [Value]) -> F64?,
   is_valid: pure fn([Value]) -> Bool,
 ) -> Outcome fails Problem {
-  proved require position < records.size and uses_left.size == records.size and @holds(records)
-  proved require are_sound(records)
+  require position < records.size and records[position].size == @width
+  require uses_left.size == records.size and @donors.size == records.size
+  proved require @holds(records) and are_sound(records)
+  claim if succeeds and result is :filled(filled) {
+    filled.donor < uses_left.size and uses_left[filled.donor] > 0
+  }
+
   claim succeeds or fails :nan_distance(_, _)
   claim if fails :nan_distance(at, donor) {
     at == position and meets_nan(records, @groupings(), at, donor, uses_left, distance, is_valid)
   }
 
   claim if succeeds { is_faithful(records, records[position], result) }
-  claim if succeeds and result is :filled(filled) {
-    is_valid(filled.values) and uses_left[filled.donor] > 0
-  }
+  claim if succeeds and result is :filled(filled) { is_valid(filled.values) }
 
   claim if succeeds {
     is_as_reported(records, @groupings(), records[position], result, distance, is_valid)
@@ -135,6 +153,7 @@ fn Pool.why_unfilled(
   distance: pure fn([Value?], [Value]) -> F64?,
   is_valid: pure fn([Value]) -> Bool,
 ) -> Reason {
+  require record.size == @width and uses_left.size == @donors.size and not @donors.is_empty()
   claim (result is :no_donors) == every groups in @levels { groups.listed_for(record).size == 0 }
   claim (result is :used_up) == any groups in @levels {
     any donor in groups.listed_for(record) {
@@ -163,7 +182,13 @@ fn Pool.candidates(
   uses_left: [Size],
   distance: pure fn([Value?], [Value]) -> F64?,
 ) -> List<Candidate> fails Problem {
+  require uses_left.size == @donors.size
+    and group.all(donor => is_donor(@donors, donor, record.size))
   proved require is_rising(group)
+  claim if succeeds {
+    result.all(found => is_donor(@donors, found.donor, record.size) and uses_left[found.donor] > 0)
+  }
+
   claim succeeds or fails :nan_distance(_, _)
   claim if fails :nan_distance(at, donor) {
     at == position and group.has(donor) and @is_left_at_nan(record, donor, uses_left, distance)
@@ -211,6 +236,8 @@ fn Pool.measure(
   donor: Size,
   distance: pure fn([Value?], [Value]) -> F64?,
 ) -> F64? fails Problem {
+  require is_donor(@donors, donor, record.size)
+
   measured = try distance(record, @values_of(donor))
 
   // NaN is neither nearer nor farther than anything, so any choice would be arbitrary.
@@ -225,8 +252,10 @@ fn Pool.nearest_passing(
   candidates: [Candidate],
   is_valid: pure fn([Value]) -> Bool,
 ) -> Candidate? {
+  require candidates.all(candidate => is_donor(@donors, candidate.donor, record.size))
   proved require every candidate in candidates { not candidate.distance.is_nan() }
   proved require are_in_order(candidates)
+  claim if result is some(chosen) { candidates.any(candidate => candidate.donor == chosen.donor) }
   claim @is_nearest(result, record, candidates, is_valid)
 
   // The nearest of all usually passes. Trying it first saves building and checking a filled record
@@ -244,12 +273,14 @@ fn Pool.nearest_passing(
 }
 
 fn Pool.passes(self, record: [Value?], donor: Size, is_valid: pure fn([Value]) -> Bool) -> Bool {
+  require is_donor(@donors, donor, record.size)
   claim result == @would_pass(record, donor, is_valid)
 
   is_valid(merged(record, @values_of(donor)))
 }
 
 fn merged(record: [Value?], donor: [Value]) -> List<Value> {
+  require donor.size == record.size
   claim identical(result, as_filled(record, donor))
 
   List.filled_by(record.size, field => record[field] else donor[field])
