@@ -90,11 +90,11 @@ Whenever `fill` returns outcomes:
 - A record's donor comes from the first grouping that has one that will do, and is the nearest there, leaving out those that earlier records used up. A tie goes to the earliest donor. A record stays unfilled only if no grouping has one.
 - An unfilled record's reason is true. With `:no_donors`, none of its groups has a complete record. With `:all_rejected`, they have some, but none would do whatever the limits. With `:used_up`, at least one would do, and each that would had reached its limit by this record's turn.
 
-It's also proved to refuse the malformed records, groupings and limits listed above. On any other input, it fails exactly when a distance is NaN to a donor that has uses left, in a group that the search reaches, and it then names such a record and donor. So without a NaN distance it returns outcomes.
+It's also proved to refuse the malformed records, groupings and limits listed above, with a `Problem` that's true of them. On any other input, it fails exactly when a distance is NaN to a donor that has uses left, in a group that the search reaches, and it then names such a record and donor. So without a NaN distance it returns outcomes.
 
 `fill` never panics unless your distance or check does, or memory runs out. That's proved for any closures, with no guard left to test at run time, so a program that says `must not panic` can call it. It's proved to end, too.
 
 The claims are on `fill`, in terms that rules.stet defines. They're proved for the demo's distance and check, and for any that can be written as a table of answers (proved.stet). That leaves out functions that panic, or that tell 0 from -0.
 
 ## What's only tested
-Examples, and a comparison with a slow model on random tables, cover the rest: what a `Problem` says.
+Examples, and a comparison with a slow model on random tables, cover the rest: how a `Problem` is worded.

@@ -67,11 +67,11 @@ pub fn fill(
 ) -> List<Outcome> fails Problem {
   claim terminates
 
-  // Malformed input is refused, and the only other failure is the report of a NaN distance.
+  // Malformed input is refused for a true reason, and the only other failure is a NaN distance.
   claim if is_well_formed(records, groupings, reuse_limit) {
     succeeds or fails :nan_distance(_, _)
   } else {
-    fails
+    fails problem and problem.is_fault_in(records, groupings, reuse_limit)
   }
 
   // A distance that's reported is NaN, and the search had to consider that donor for that record.

@@ -300,3 +300,29 @@ pub spec fn have_fields(records: [List<Value?>], groupings: [List<Size>]) -> Boo
     every field in fields { field < records[0].size }
   }
 }
+
+// What the problem says is wrong with the input really is. A NaN distance is no fault of the input.
+pub spec fn Problem.is_fault_in(
+  self,
+  records: [List<Value?>],
+  groupings: [List<Size>],
+  reuse_limit: ReuseLimit,
+) -> Bool {
+  match self {
+    :wrong_size(at, size, expected) => at < records.size
+      and size == records[at].size
+      and expected == records[0].size
+      and size != expected
+    :nan_value(at, field) =>
+      at < records.size and records[at].get(field) is some(some(:number(n))) and n.is_nan()
+    :no_groupings => groupings.size == 0
+    :unknown_field(level, field) => level < groupings.size
+      and groupings[level].has(field)
+      and every record in records { field >= record.size }
+    :wrong_limit_count(count, expected) => reuse_limit is :per_record(limits)
+      and count == limits.size
+      and expected == records.size
+      and count != expected
+    :nan_distance(_, _) => false
+  }
+}
