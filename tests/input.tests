@@ -20,6 +20,8 @@ test "a distance that's NaN is refused" {
 
 test "an empty list of groupings is refused" {
   expect fill(records("1 ?; 2 b"), by_first, anything, groupings: []) fails :no_groupings
+  expect "{Problem.no_groupings}"
+    == "there are no groupings; use [[]] to put all the records in one group"
 }
 
 test "a grouping by a field that isn't there is refused, even if it wouldn't be reached" {
@@ -36,4 +38,7 @@ test "a list of reuse limits needs one for each record" {
     anything,
     reuse_limit: :per_record(limits),
   ) fails :wrong_limit_count(count, 2)
+
+  expect "{Problem.wrong_limit_count(count, 2)}"
+    == "the list of reuse limits has size {count}, but the list of records has size 2"
 }

@@ -20,3 +20,9 @@ test "all rejected: a higher limit wouldn't have helped" {
 test "used up: a higher limit would have helped" {
   expect reason("30 north bad; 80 north a; 30 north ?; 30 north ?") == :used_up
 }
+
+test "each reason is put in its own words" {
+  expect "{Reason.no_donors}" == "none of its groups has a complete record"
+  expect "{Reason.all_rejected}" == "the distance or the check rejects every donor in its groups"
+  expect "{Reason.used_up}" == "every donor that would do has reached its reuse limit"
+}
