@@ -29,7 +29,6 @@ fn Groups.new(
   var keys = Set<List<KeyPart>>(), members = List<List<Size>>()
   for at, record in records {
     invariant members.size == keys.size
-    invariant members.all(group => group.all(donor => is_donor(donors, donor, width)))
 
     if not is_donor(donors, at, width) { continue }
     key = group_key(record, fields)

@@ -148,6 +148,8 @@ pub fn fill(
       uses_left[donor] + times_used(outcomes, donor) == reuse_limit.allowance(donor, records.size)
     }
 
+    // Each record is judged by the donors that were left at its turn, which later turns don't
+    // change.
     invariant every i in 0..at {
       every donor in 0..records.size {
         if reuse_limit.allows(donor, times_used(outcomes[..i], donor) + 1) {

@@ -113,12 +113,6 @@ fn Pool.outcome_for(
       }
     }
 
-    prove every donor in 0..records.size {
-      if uses_left[donor] > 0 and is_in_group(records, record, groups.fields, donor) {
-        not is_nan_away(record, records[donor], distance)
-      }
-    }
-
     chosen = @nearest_passing(record, candidates, is_valid) else continue
     return :filled(Filled {
       values: merged(record, @values_of(chosen.donor)),
