@@ -12,7 +12,10 @@
 3. Every filled record passes my check.
 4. No donor is used more often than its limit allows.
 5. A donor is a record that was complete when I gave it, and never one that was filled.
-6. A record gets the nearest donor that will do, from the first of its groups that has one. It stays unfilled only if none of them does.
+6. A record gets the nearest donor that will do, from the first of its groups that has one. A tie goes to the earliest donor. It stays unfilled only if none of its groups has one.
+7. The reason that I'm given for an unfilled record is true. I'm told that donors are used up exactly when only a limit kept one from filling it.
+8. A call fails only for a real fault in my input, or for a NaN distance that counts (see above). It never passes over either.
+9. The package never panics, unless my distance or check does.
 
 ## Other rules
 - Records share a group when their values are equal. Text is compared exactly, case and spaces included; 0 and -0 are one number; and the text "1" isn't the number 1.

@@ -92,9 +92,14 @@ Whenever `fill` returns outcomes:
 
 It's also proved to refuse the malformed records, groupings and limits listed above, with a `Problem` that's true of them. On any other input, it fails exactly when a distance is NaN to a donor that has uses left, in a group that the search reaches, and it then names such a record and donor. So without a NaN distance it returns outcomes.
 
-`fill` never panics unless your distance or check does, or memory runs out. That's proved for any closures, with no guard left to test at run time, so a program that says `must not panic` can call it. It's proved to end, too.
+`fill` never panics, unless your distance or check does, or memory runs out. None of its indexes needs a check at run time, and a program that says `must not panic` can call it. It's proved to end, too.
 
-The claims are on `fill`, in terms that rules.stet defines. They're proved for the demo's distance and check, and for any that can be written as a table of answers (proved.stet). That leaves out functions that panic, or that tell 0 from -0.
+### Where the proofs stop
+That `fill` doesn't panic is proved for any distance and check. The rest is proved for the demo's, and for any that can be written as a table of answers (proved.stet). That leaves out functions that panic, never end, or tell 0 from -0. The claims are on `fill`, in terms that rules.stet defines.
 
 ## What's only tested
-Examples, and a comparison with a slow model on random tables, cover the rest: how a `Problem` is worded.
+- How a `Reason` or a `Problem` is worded, by examples.
+- That the first NaN distance is the one reported when several count, and that a distance or a check may tell 0 from -0, by comparison with a slow model on random tables.
+- That a new project can add the package with no warning of a panic (test/importer.sh).
+
+The times above were measured by hand, with test/large.stet. If the input is malformed in several ways, nothing checks which of them is reported.

@@ -54,6 +54,7 @@ Reason is Shown {
 // earlier record gets a donor that a later one also wants.
 //
 // `distance` is given a record that has gaps, and a donor. It returns none to rule that donor out.
+// A NaN fails the call if that donor has uses left and the search reaches its group.
 // `is_valid` is given the record as a donor would fill it, and has to pass it.
 //
 // Each of `groupings` lists the fields that a donor must share with the record. They're tried in
