@@ -145,3 +145,12 @@ test "the random cases reach every level and every reason" {
     expect outcomes.any(outcome => outcome is :unfilled(unfilled) and unfilled.reason == reason)
   }
 }
+
+test "the random distances and checks tell 0 from -0" {
+  cases = List.filled_by(20, seed => random_case(u64(seed)))
+  zero = Value.number(0.0)
+  minus_zero = Value.number(-0.0)
+  expect cases.any(case => case.is_valid([zero]) != case.is_valid([minus_zero]))
+  expect cases.any(case => case.distance([zero], [zero]) != case.distance([minus_zero], [zero]))
+  expect cases.any(case => case.distance([zero], [zero]) != case.distance([zero], [minus_zero]))
+}
