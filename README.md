@@ -95,7 +95,7 @@ It's also proved to refuse the malformed records, groupings and limits listed ab
 `fill` never panics, unless your distance or check does, or memory runs out. None of its indexes needs a check at run time, and a program that says `must not panic` can call it. It's proved to end, too.
 
 ### Where the proofs stop
-That `fill` doesn't panic is proved for any distance and check. The rest is proved for the demo's, and for any that can be written as a table of answers (proved.stet). That leaves out functions that panic, never end, or tell 0 from -0. The claims are on `fill`, in terms that rules.stet defines.
+That `fill` doesn't panic is proved for any distance and check. The rest is proved for the demo's, and for any that can be written as a table of answers (proved.stet). That leaves out functions that panic or never end. The claims are on `fill`, in terms that rules.stet defines.
 
 ## What's only tested
 - How a `Reason` or a `Problem` is worded, by examples.

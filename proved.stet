@@ -1,14 +1,17 @@
 // A function that takes closures is proved for the ones that it's given. Those here look their
-// answers up in arbitrary tables, so they stand for any that give equal answers for equal records.
+// answers up in arbitrary tables, so they stand for any that always return.
 
 import ./hotdeck { Outcome, ReuseLimit, Value }
 
-pub data Measurement { record: List<Value?>, donor: List<Value>, distance: F64 }
+// The tables hold a number by its bits, since a closure can tell 0 from -0, though `==` can't.
+pub type Cell = gap | text(Text) | number(u64)
+
+pub data Measurement { record: List<Cell>, donor: List<Cell>, distance: F64 }
 
 pub fn fill_by_tables(
   records: [List<Value?>],
   measurements: [Measurement],
-  valid: [List<Value>],
+  valid: [List<Cell>],
   groupings: [List<Size>],
   reuse_limit: ReuseLimit,
 ) -> List<Outcome> {
@@ -22,7 +25,19 @@ pub fn fill_by_tables(
 }
 
 fn look_up(measurements: [Measurement], record: [Value?], donor: [Value]) -> F64? {
-  measurements.first_where(entry => entry.record == record and entry.donor == donor)?.distance
+  from = record.map(cell_of)
+  to = donor.map(value => cell_of(value))
+  measurements.first_where(entry => entry.record == from and entry.donor == to)?.distance
 }
 
-fn is_listed(valid: [List<Value>], record: [Value]) -> Bool { valid.any(entry => entry == record) }
+fn is_listed(valid: [List<Cell>], record: [Value]) -> Bool {
+  valid.has(record.map(value => cell_of(value)))
+}
+
+fn cell_of(value: Value?) -> Cell {
+  match value {
+    none => :gap
+    some(:text(text)) => :text(text)
+    some(:number(number)) => :number(number.bits())
+  }
+}
