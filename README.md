@@ -99,7 +99,7 @@ That `fill` doesn't panic is proved for any distance and check. The rest is prov
 
 ## What's only tested
 - How a `Reason` or a `Problem` is worded, by examples.
-- That the first NaN distance is the one reported when several count, and that a distance or a check may tell 0 from -0, by comparison with a slow model on random tables.
+- That the first NaN distance is the one reported when several count, by comparison with a slow model on random tables.
 - That a new project can add the package with no warning of a panic (test/importer.sh).
 
 The times above were measured by hand, with test/large.stet. If the input is malformed in several ways, nothing checks which of them is reported.

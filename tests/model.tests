@@ -47,21 +47,32 @@ fn random_case(seed: u64) -> Case {
 
 fn odd_case(seed: u64) -> Case { Case { ..random_case(seed), has_odd_distances: true } }
 
-// An arbitrary number that depends on all of the text.
-fn Case.scramble(self, text: Str) -> Int {
+// An arbitrary number that depends on all of the values.
+fn Case.scramble(self, values: [Value?]) -> Int {
   var hash = @salt
-  for byte in text.bytes { hash = (hash * 31 + byte) % 1009 }
+  for byte in values.map(exact_text).join(",").bytes { hash = (hash * 31 + byte) % 1009 }
   hash
 }
 
+// Printing a Value wouldn't do, since -0 prints as 0, and the text "1" as the number.
+fn exact_text(value: Value?) -> Text {
+  match value {
+    none => "?"
+    some(:text(text)) => "'{text}'"
+    some(:number(number)) => "{number.bits()}"
+  }
+}
+
 fn Case.distance(self, record: [Value?], donor: [Value]) -> F64? {
-  hash = @scramble("{record}{donor}")
+  hash = @scramble(record + donor.map(value => some(value)))
   if @has_odd_distances and odd_distances.get(hash % 31) is some(odd) { return odd }
   number = hash % 4
   if number == 3 { none } else { F64(number - 1) }
 }
 
-fn Case.is_valid(self, record: [Value]) -> Bool { @scramble("{record}") % 3 != 0 }
+fn Case.is_valid(self, record: [Value]) -> Bool {
+  @scramble(record.map(value => some(value))) % 3 != 0
+}
 
 fn Case.is_used_up(self, donor: Size, earlier: [Outcome]) -> Bool {
   used = earlier.count(outcome => outcome is :filled(filled) and filled.donor == donor)
