@@ -1,0 +1,30 @@
+#!/bin/sh
+# Callers copy the README's example, so this tries it in a new project, on other records too.
+set -eu
+
+package=$PWD
+scratch=$(mktemp -d)
+trap 'rm -rf "$scratch"' EXIT
+stet new "$scratch/app" tool empty
+cd "$scratch/app"
+stet add "$package" stats/hotdeck
+
+# Prints the README's fenced block in the given language.
+block() { sed -n '/^```'"$1"'$/,/^```$/p' "$package/README.md" | grep -v '^```'; }
+
+block stet > src/main.stet
+stet run > "$scratch/printed"
+block text | diff - "$scratch/printed"
+
+cat > src/main.tests <<'STET'
+import stats/hotdeck { Value }
+
+const adult: List<Value?> = [:text("Ashby"), :number(40), :number(6000)]
+
+test "a missing age is filled" {
+  outcomes = hotdeck.fill([adult, [:text("Ashby"), none, :number(500)]], years_apart, no_child_earns)
+  expect outcomes[1] is :filled(filled) and filled.values[age] == :number(40)
+}
+STET
+
+stet test
