@@ -22,8 +22,15 @@ import stats/hotdeck { Value }
 const adult: List<Value?> = [:text("Ashby"), :number(40), :number(6000)]
 
 test "a missing age is filled" {
-  outcomes = hotdeck.fill([adult, [:text("Ashby"), none, :number(500)]], years_apart, no_child_earns)
+  ageless: List<Value?> = [:text("Ashby"), none, :number(500)]
+  outcomes = hotdeck.fill([adult, ageless], years_apart, no_child_earns)
   expect outcomes[1] is :filled(filled) and filled.values[age] == :number(40)
+}
+
+test "an adult is filled from another, whichever fields are gaps" {
+  record = adult.map(value => if each(false, true) { value } else { none })
+  outcomes = hotdeck.fill([adult, record], years_apart, no_child_earns, [[town], []])
+  expect outcomes[1] is not :unfilled(_)
 }
 STET
 
