@@ -15,6 +15,7 @@ const age = 1
 const income = 2
 
 fn years_apart(record: [Value?], donor: [Value]) -> F64? {
+  if record[age] is none { return 0 }  // With no age to go by, all donors are equally near.
   if record[age] is some(:number(a)) and donor[age] is :number(b) { (a - b).abs() } else { none }
 }
 
@@ -61,7 +62,7 @@ demo/main.stet does the same for a survey in CSV. To try it: `stet build demo/ma
 | Argument | What it is |
 |-|-|
 | `records` | Lists of the same size, whose items are `:text(…)`, `:number(…)` or `none`. A number is an F64, so give a long id as text. |
-| `distance` | How far a record with gaps is from a donor, or none to rule that donor out. |
+| `distance` | How far a record with gaps is from a donor, or none to rule that donor out. Any field that it compares may be a gap in the record. |
 | `is_valid` | Whether a record is acceptable as a donor would fill it. |
 | `groupings` | The lists of fields that a donor must share with the record, in the order to try them. `[]` among them means any donor, and the default is `[[]]`. A grouping is passed over if the record lacks one of its fields. |
 | `reuse_limit` | How many records a donor may fill in this call: `:unlimited`, which is the default, `:at_most(n)`, or `:per_record(limits)` with a limit for each record. |
