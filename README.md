@@ -90,6 +90,7 @@ Whenever `fill` returns outcomes:
 - No donor exceeds its limit.
 - A record's donor comes from the first grouping that has one that will do, and is the nearest there, leaving out those that earlier records used up. A tie goes to the earliest donor. A record stays unfilled only if no grouping has one.
 - An unfilled record's reason is true. With `:no_donors`, none of its groups has a complete record. With `:all_rejected`, they have some, but none would do whatever the limits. With `:used_up`, at least one would do, and each that would had reached its limit by this record's turn.
+- With the default groupings and limit, any donor may fill any number of records.
 
 It's also proved to refuse the malformed records, groupings and limits listed above, with a `Problem` that's true of them. On any other input, it fails exactly when a distance is NaN to a donor that has uses left, in a group that the search reaches, and it then names such a record and donor. So without a NaN distance it returns outcomes.
 
