@@ -101,7 +101,9 @@ That `fill` doesn't panic is proved for any distance and check. The rest is prov
 
 ## What's only tested
 - How a `Reason` or a `Problem` is worded, by examples.
+- That printing a `Value` loses no text and no digits, on generated values. -0 prints as 0.
 - That the first NaN distance is the one reported when several count, by comparison with a slow model on random tables.
 - That a new project can add the package with no warning of a panic (test/importer.sh).
+- That the example above prints what it shows, and fills any pattern of gaps (test/readme.sh).
 
 The times above were measured by hand, with test/large.stet. If the input is malformed in several ways, nothing checks which of them is reported.
