@@ -35,6 +35,7 @@ fn Groups.new(
     if keys.position(key) is some(group) {
       members[group].push(at)
     } else if keys.put(key) {
+      // The key is always new here, but without the test, an importer keeps a guard on the `where`.
       members.push([at])
     }
   }
