@@ -99,11 +99,13 @@ It's also proved to refuse the malformed records, groupings and limits listed ab
 ### Where the proofs stop
 That `fill` doesn't panic is proved for any distance and check. The rest is proved for the demo's, and for any that can be written as a table of answers (proved.stet). That leaves out functions that panic or never end. The claims are on `fill`, in terms that rules.stet defines.
 
+A claim of your own can rely on them, and they're then proved again for your distance and check. For that, write those so that they can't panic, with `record.get(age)` where the example has `record[age]`.
+
 ## What's only tested
 - How a `Reason` or a `Problem` is worded, by examples.
 - That printing a `Value` loses no text and no digits, on generated values. -0 prints as 0.
 - That the first NaN distance is the one reported when several count, by comparison with a slow model on random tables.
-- That a new project can add the package with no warning of a panic (test/importer.sh).
+- That a new project can add the package with no warning of a panic, and rely on a claim of `fill`'s (test/importer.sh).
 - That the example above prints what it shows, and fills any pattern of gaps (test/readme.sh).
 
 The times above were measured by hand, with test/large.stet. If the input is malformed in several ways, nothing checks which of them is reported.
