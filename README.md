@@ -80,6 +80,8 @@ There's one outcome for each record, in the same order.
 - **Order matters.** Records are served in the order given, so put those that matter most first when donors are scarce. Of equally near donors the earliest wins, so shuffle the records first if their order could bias that.
 - **Complete records aren't checked.** To bar donors that fail your check, have the distance return none for them.
 - **Group large data.** Each record with gaps is measured against every donor that's left in its group. With a fifth of the records to fill, a million took 1 to 2 seconds in groups of 50, and 8 seconds in groups of 1,000, in 500 MB. 100,000 in a single group took 12 seconds.
+- **On large data, think twice before ending with `[]`.** A record that no donor will do for, say because its observed values already fail your check, tries every donor in all of its groups. With 1% of such records, 100,000 in groups of 50 took 0.03 seconds, but 3 seconds with `[]` as the last grouping, and that time quadruples when the data doubles. Leave such records out, or end with a narrower grouping.
+- **A limit of 0 doesn't make a group smaller.** Used-up donors are still stepped over for each record. To use only a sample of the donors, leave the others out of `records`.
 
 ## What's proved
 Whenever `fill` returns outcomes:
