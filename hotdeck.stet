@@ -5,7 +5,9 @@ pub module
 
 must not panic
 
-part groups, input, lemmas, rules, search
+part groups, input, lemmas, rules, search, sharing
+
+import random
 
 // What a field holds. A record is a list of optional values, in which none is a gap. Records and
 // fields are both known by their positions, counted from 0.
@@ -23,6 +25,10 @@ Value is Shown {
 // How many records a donor may fill, over all the groupings together. `per_record` has a limit for
 // each record, of which only the complete records' matter.
 pub type ReuseLimit = unlimited | at_most(Size) | per_record(List<Size>)
+
+// How the donors are given out. `fair` draws among tied donors, and the same seed repeats its
+// draws.
+pub type Sharing = first_come | fair(seed: Int)
 
 // What became of one record.
 pub type Outcome = complete(List<Value>) | filled(Filled) | unfilled(Unfilled)
@@ -50,8 +56,8 @@ Reason is Shown {
   }
 }
 
-// Returns an outcome for each record, in the same order. They're served in that order too, so an
-// earlier record gets a donor that a later one also wants.
+// Returns an outcome for each record, in the same order. By default they're served in that order
+// too, so an earlier record gets a donor that a later one also wants.
 //
 // `distance` is given a record that has gaps, and a donor. It returns none to rule that donor out.
 // A NaN fails the call if that donor has uses left and the search reaches its group.
@@ -59,12 +65,16 @@ Reason is Shown {
 //
 // Each of `groupings` lists the fields that a donor must share with the record. They're tried in
 // order, until one has a donor that will do. A grouping with no fields takes in every donor.
+//
+// With `sharing: :fair(seed)`, every record has a turn at one grouping before any tries the next.
+// Of equally near donors, the one that fills the fewest records wins, or else one is drawn.
 pub fn fill(
   records: [List<Value?>],
   distance: pure fn([Value?], [Value]) -> F64?,
   is_valid: pure fn([Value]) -> Bool,
   groupings: [List<Size>] = [[]],
   reuse_limit: ReuseLimit = :unlimited,
+  sharing: Sharing = :first_come,
 ) -> List<Outcome> fails Problem {
   claim terminates
 
@@ -76,12 +86,12 @@ pub fn fill(
   }
 
   // A distance that's reported is NaN, and the search had to consider that donor for that record.
-  claim if fails :nan_distance(at, donor) {
+  claim if sharing is :first_come and fails :nan_distance(at, donor) {
     is_nan_that_counts(records, groupings, reuse_limit, at, donor, distance, is_valid)
   }
 
   // And no such distance goes unreported.
-  claim if succeeds {
+  claim if sharing is :first_come and succeeds {
     every at in 0..records.size {
       every donor in 0..records.size {
         if reuse_limit.allows(donor, times_used(result[..at], donor) + 1) {
@@ -118,7 +128,7 @@ pub fn fill(
 
   // No donor that would do, and that earlier records hadn't used up, is better than what it got.
   // The earlier level is better, then the nearer donor, and in a tie the earlier donor.
-  claim if succeeds {
+  claim if sharing is :first_come and succeeds {
     every at in 0..records.size {
       every donor in 0..records.size {
         if reuse_limit.allows(donor, times_used(result[..at], donor) + 1) {
@@ -142,6 +152,10 @@ pub fn fill(
   check_reuse_limit(reuse_limit, records)
   pool = Pool.new(records, groupings)
   var uses_left = List.filled_by(records.size, at => reuse_limit.allowance(at, records.size))
+  if sharing is :fair(seed) {
+    return share_out(records, pool, uses_left, seed, distance, is_valid)
+  }
+
   var outcomes = List<Outcome>()
   for at in 0..records.size {
     invariant outcomes.size == at and uses_left.size == records.size

@@ -1,7 +1,7 @@
 // A function that takes closures is proved for the ones that it's given. Those here look their
 // answers up in arbitrary tables, so they stand for any that always return.
 
-import ./hotdeck { Outcome, ReuseLimit, Value, has_gap }
+import ./hotdeck { Outcome, ReuseLimit, Sharing, Value, has_gap }
 
 // The tables hold a number by its bits, since a closure can tell 0 from -0, though `==` can't.
 pub type Cell = gap | text(Text) | number(u64)
@@ -14,6 +14,7 @@ pub fn fill_by_tables(
   valid: [List<Cell>],
   groupings: [List<Size>],
   reuse_limit: ReuseLimit,
+  sharing: Sharing,
 ) -> List<Outcome> {
   hotdeck.fill(
     records,
@@ -21,6 +22,7 @@ pub fn fill_by_tables(
     record => is_listed(valid, record),
     groupings,
     reuse_limit,
+    sharing,
   )
 }
 

@@ -13,6 +13,9 @@ type Pool { width: Size, donors: List<List<Value>?>, levels: List<Groups> }
 
 data Candidate { donor: Size, distance: F64 }
 
+// The donor that's chosen for a record.
+data Pick { donor: Size, level: Size, distance: F64 }
+
 fn Pool.new(records: [List<Value?>], groupings: [List<Size>]) -> Pool {
   require records.all(record => record.size == records[0].size)
   require records.is_empty()
@@ -114,13 +117,8 @@ fn Pool.outcome_for(
     }
 
     chosen = @nearest_passing(record, candidates, is_valid) else continue
-    return :filled(Filled {
-      values: merged(record, @values_of(chosen.donor)),
-      is_borrowed: record.map(value => value is none),
-      donor: chosen.donor,
-      level,
-      distance: chosen.distance,
-    })
+    pick = Pick { donor: chosen.donor, level, distance: chosen.distance }
+    return :filled(@filled_from(record, pick))
   }
 
   prove every level in 0..@levels.size {
@@ -136,6 +134,19 @@ fn Pool.outcome_for(
     values: record,
     reason: @why_unfilled(record, uses_left, distance, is_valid),
   })
+}
+
+fn Pool.filled_from(self, record: [Value?], pick: Pick) -> Filled {
+  require is_donor(@donors, pick.donor, record.size)
+  claim result.donor == pick.donor
+
+  Filled {
+    values: merged(record, @values_of(pick.donor)),
+    is_borrowed: record.map(value => value is none),
+    donor: pick.donor,
+    level: pick.level,
+    distance: pick.distance,
+  }
 }
 
 // Only the used-up donors are tried, since the search has rejected all the others. None of them can

@@ -1,4 +1,4 @@
-import hotdeck { Outcome, Value }
+import hotdeck { Outcome, ReuseLimit, Value, fill }
 
 // Reads records such as "north 30 ?; south 41 900", in which ? is a gap.
 pub fn records(text: Str) -> List<List<Value?>> {
@@ -22,4 +22,25 @@ pub fn donors(outcomes: [Outcome]) -> List<Size?> {
   outcomes
     .filter(outcome => outcome is not :complete(_))
     .map(outcome => if outcome is :filled(filled) { some(filled.donor) } else { none })
+}
+
+// The tests of sharing have records that begin with a town, an age and an income.
+pub const town_then_anywhere: List<List<Size>> = [[0], []]
+
+pub fn by_age(record: [Value?], donor: [Value]) -> F64? { by_first(record[1..], donor[1..]) }
+
+pub fn share(text: Str, seed: Int, limit: ReuseLimit = :at_most(1)) -> List<Outcome> {
+  fill(records(text), by_age, anything, town_then_anywhere, limit, :fair(seed))
+}
+
+// What became of each record that had gaps.
+pub fn summaries(outcomes: [Outcome]) -> List<Text> { outcomes.filter_map(summary) }
+
+fn summary(outcome: Outcome) -> Text? {
+  match outcome {
+    :complete(_) => none
+    :filled(filled) =>
+      "{filled.values[2]} from {filled.donor}, level {filled.level}, distance {filled.distance}"
+    :unfilled(unfilled) => "{unfilled.reason.name}"
+  }
 }
