@@ -5,7 +5,7 @@ pub module
 
 must not panic
 
-part groups, input, lemmas, rules, search, sharing
+part chains, groups, input, lemmas, rules, search, sharing
 
 import random
 
@@ -60,14 +60,15 @@ Reason is Shown {
 // too, so an earlier record gets a donor that a later one also wants.
 //
 // `distance` is given a record that has gaps, and a donor. It returns none to rule that donor out.
-// A NaN fails the call if that donor has uses left and the search reaches its group.
+// A NaN fails the call if that donor has uses left and a record's turn reaches its group.
 // `is_valid` is given the record as a donor would fill it, and has to pass it.
 //
 // Each of `groupings` lists the fields that a donor must share with the record. They're tried in
 // order, until one has a donor that will do. A grouping with no fields takes in every donor.
 //
 // With `sharing: :fair(seed)`, every record has a turn at one grouping before any tries the next.
-// Of equally near donors, the one that fills the fewest records wins, or else one is drawn.
+// Of equally near donors, the one that fills the fewest records wins, or else one is drawn. Filled
+// records are then moved to other donors, wherever that lets one more be filled.
 pub fn fill(
   records: [List<Value?>],
   distance: pure fn([Value?], [Value]) -> F64?,

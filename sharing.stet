@@ -14,6 +14,7 @@ type Shares {
   where pool.donors.size == records.size and picks.size == records.size,
     uses_left.size == records.size and borrowers.size == records.size,
     records.all(record => record.size == pool.width),
+    borrowers.all(filled => filled.all(at => at < records.size)),
     picks.all(held => if held is some(pick) {
       is_donor(pool.donors, pick.donor, pool.width)
     } else {
@@ -32,9 +33,10 @@ fn share_out(
   require records.all(record => record.size == pool.width)
 
   picks: List<Pick?> = List.filled(records.size, none)
-  borrowers = List.filled(records.size, List<Size>())
+  borrowers = records.map(_ => List<Size>())
   var shares = Shares { records, pool, picks, uses_left, borrowers }, rng = random.new(seed)
   shares.take_turns(edit rng, distance, is_valid)
+  shares.fill_stranded(edit rng, distance, is_valid)
   List.filled_by(shares.records.size, at => shares.outcome_for(at, distance, is_valid))
 }
 
@@ -67,8 +69,16 @@ fn Shares.give(edit self, at: Size, pick: Pick) {
   require at < @records.size and is_donor(@pool.donors, pick.donor, @pool.width)
   require @uses_left[pick.donor] > 0
 
-  @picks[at] = pick
   @uses_left[pick.donor] -= 1
+  @assign(at, pick)
+}
+
+// Sets the record's donor, and leaves it to the caller to count the uses.
+fn Shares.assign(edit self, at: Size, pick: Pick) {
+  require at < @records.size and is_donor(@pool.donors, pick.donor, @pool.width)
+
+  if @picks[at] is some(former) { @borrowers[former.donor].retain(borrower => borrower != at) }
+  @picks[at] = pick
   @borrowers[pick.donor].push(at)
 }
 

@@ -1,0 +1,93 @@
+// With sharing, how a stranded record takes over a filled record's donor.
+
+import hotdeck { ReuseLimit, Value, fill }
+import ./helpers { anything, by_age, records, summaries, town_then_anywhere }
+
+fn within_five_years(record: [Value?], donor: [Value]) -> F64? {
+  years = try by_age(record, donor)
+  if years <= 5 { years } else { none }
+}
+
+fn share_by(
+  text: Str,
+  seed: Int,
+  distance: pure fn([Value?], [Value]) -> F64?,
+  is_valid: pure fn([Value]) -> Bool,
+  limit: ReuseLimit = :at_most(1),
+) -> List<Text> {
+  summaries(fill(records(text), distance, is_valid, town_then_anywhere, limit, :fair(seed)))
+}
+
+test "a chain can have two moves, and one into a wider group" (seed: Int) {
+  given = "A 30 100; A 36 200; B 42 300; A 32 ?; A 38 ?; A 27 ?; A 26 ?; A 60 ?"
+  expect share_by(given, seed, within_five_years, anything) == [
+    "200 from 1, level 0, distance 4",
+    "300 from 2, level 1, distance 4",
+    "100 from 0, level 0, distance 3",
+    "used_up",
+    "all_rejected",
+  ]
+}
+
+fn spends_within_income(record: [Value]) -> Bool {
+  record is [_, _, :number(income), :number(spending)] and spending <= income
+}
+
+test "a move must pass the check" (seed: Int) {
+  given = "A 30 900 100; A 40 200 100; A 30 ? 150; A 30 ? 500"
+  expect share_by(given, seed, by_age, spends_within_income)
+    == ["200 from 1, level 0, distance 10", "900 from 0, level 0, distance 0"]
+  expect share_by(given.replace("150", "250"), seed, by_age, spends_within_income)
+    == ["900 from 0, level 0, distance 0", "used_up"]
+}
+
+// The distance to town B's donor is NaN up to this age, and rules it out for anyone older.
+fn nan_up_to(oldest: F64, record: [Value?], donor: [Value]) -> F64? {
+  if donor[0] != :text("B") { return by_age(record, donor) }
+  if record[1] is some(:number(age)) and age <= oldest { 0.0 / 0.0 } else { none }
+}
+
+test "a NaN fails the call during the turns, but only rules a donor out of a chain" (seed: Int) {
+  given = "A 30 100; B 30 200; A 30 ?; A 31 ?"
+  expect share_by(given, seed, (a, b) => nan_up_to(30, a, b), anything)
+    == ["100 from 0, level 0, distance 0", "used_up"]
+  expect share_by(given, seed, (a, b) => nan_up_to(31, a, b), anything) fails :nan_distance(3, 1)
+}
+
+test "the shortest chain wins, though a longer one begins with a nearer donor" (seed: Int) {
+  given = "A 30 1; A 24 2; A 18 3; A 37 4; A 43 5; A 28 ?; A 22 ?; A 39 ?; A 32 ?"
+  expect share_by(given, seed, within_five_years, anything) == [
+    "1 from 0, level 0, distance 2",
+    "2 from 1, level 0, distance 2",
+    "5 from 4, level 0, distance 4",
+    "4 from 3, level 0, distance 5",
+  ]
+}
+
+test "of equally short chains, the stranded record gets its best donor" (seed: Int) {
+  given = "A 37 1; A 43 2; A 30 3; A 24 4; A 39 ?; A 28 ?; A 32 ?"
+  expect share_by(given, seed, within_five_years, anything) == [
+    "1 from 0, level 0, distance 2",
+    "4 from 3, level 0, distance 4",
+    "3 from 2, level 0, distance 2",
+  ]
+}
+
+test "any of a donor's records can move, and a second chain can use that donor too" (seed: Int) {
+  given = "A 30 1; A 36 2; A 30 ?; A 32 ?; A 31 ?; A 27 ?; A 26 ?; A 25 ?"
+  expect share_by(given, seed, within_five_years, anything, :at_most(3)) == [
+    "1 from 0, level 0, distance 0",
+    "2 from 1, level 0, distance 4",
+    "2 from 1, level 0, distance 5",
+    "1 from 0, level 0, distance 3",
+    "1 from 0, level 0, distance 4",
+    "used_up",
+  ]
+}
+
+test "a chain can be hundreds of moves long" {
+  pairs = List.filled_by(300, i => "A {6 * i} {i}; A {6 * i + 2} ?").join(";")
+  moved = List.filled_by(300, i => "{i + 1} from {2 * i + 2}, level 0, distance 4")
+  expect share_by("{pairs}; A 1800 300; A 0 ?", 1, within_five_years, anything)
+    == moved + ["0 from 0, level 0, distance 0"]
+}
