@@ -1,78 +1,7 @@
 // Compares `fill` with a slow model, which is written from the spec and shares no code with it.
 
-import hotdeck { Filled, Outcome, Problem, Reason, ReuseLimit, Unfilled, Value, fill }
-import random
-
-data Case {
-  records: List<List<Value?>>,
-  groupings: List<List<Size>>,
-  limit: ReuseLimit,
-  salt: Int,
-  has_odd_distances: Bool = false,
-}
-
-type Ending = outcomes(List<Outcome>) | problem(Problem)
-
-// There are few values, so that groups overlap, distances tie and donors run out.
-const some_values: List<Value?> = [
-  none,
-  :text("a"),
-  :text("1"),
-  :number(1),
-  :number(0.0),
-  :number(-0.0),
-]
-
-const odd_distances: List<F64> = [0.0 / 0.0, -0.0, F64.infinity(), -F64.infinity()]
-
-fn random_case(seed: u64) -> Case {
-  var rng = random.new(seed)
-  width = 1 + rng.below(4)
-  records = List.filled_by(rng.below(40), _ => {
-    List.filled_by(width, _ => some_values[rng.below(some_values.size)])
-  })
-
-  groupings = List.filled_by(1 + rng.below(3), _ => {
-    List.filled_by(rng.below(3), _ => Size(rng.below(width)))
-  })
-
-  limit: ReuseLimit = match rng.below(3) {
-    0 => :unlimited
-    1 => :at_most(rng.below(3))
-    else => :per_record(records.map(_ => Size(rng.below(3))))
-  }
-
-  Case { records, groupings, limit, salt: rng.below(1000) }
-}
-
-fn odd_case(seed: u64) -> Case { Case { ..random_case(seed), has_odd_distances: true } }
-
-// An arbitrary number that depends on all of the values.
-fn Case.scramble(self, values: [Value?]) -> Int {
-  var hash = @salt
-  for byte in values.map(exact_text).join(",").bytes { hash = (hash * 31 + byte) % 1009 }
-  hash
-}
-
-// Printing a Value wouldn't do, since -0 prints as 0, and the text "1" as the number.
-fn exact_text(value: Value?) -> Text {
-  match value {
-    none => "?"
-    some(:text(text)) => "'{text}'"
-    some(:number(number)) => "{number.bits()}"
-  }
-}
-
-fn Case.distance(self, record: [Value?], donor: [Value]) -> F64? {
-  hash = @scramble(record + donor.map(value => some(value)))
-  if @has_odd_distances and odd_distances.get(hash % 31) is some(odd) { return odd }
-  number = hash % 4
-  if number == 3 { none } else { F64(number - 1) }
-}
-
-fn Case.is_valid(self, record: [Value]) -> Bool {
-  @scramble(record.map(value => some(value))) % 3 != 0
-}
+import hotdeck { Filled, Outcome, Problem, Reason, Unfilled, Value, fill }
+import ./cases { Case, ending_of, odd_case, random_case }
 
 fn Case.is_used_up(self, donor: Size, earlier: [Outcome]) -> Bool {
   used = earlier.count(outcome => outcome is :filled(filled) and filled.donor == donor)
@@ -129,10 +58,6 @@ fn Case.outcomes(self) -> List<Outcome> {
 test "fill agrees with the model" (seed: u64) {
   case = random_case(seed)
   expect case.outcomes() == case.expected_outcomes()
-}
-
-fn ending_of(run: fn() -> List<Outcome> fails Problem) -> Ending {
-  Ending.outcomes(run()) catch problem { Ending.problem(problem) }
 }
 
 test "fill agrees with the model when some distances are NaN, infinite or -0" (seed: u64) {

@@ -1,0 +1,79 @@
+// Random inputs, for comparing `fill` with its models.
+
+import hotdeck { Outcome, Problem, ReuseLimit, Value }
+import random
+
+pub data Case {
+  records: List<List<Value?>>,
+  groupings: List<List<Size>>,
+  limit: ReuseLimit,
+  salt: Int,
+  has_odd_distances: Bool = false,
+}
+
+pub type Ending = outcomes(List<Outcome>) | problem(Problem)
+
+// There are few values, so that groups overlap, distances tie and donors run out.
+const some_values: List<Value?> = [
+  none,
+  :text("a"),
+  :text("1"),
+  :number(1),
+  :number(0.0),
+  :number(-0.0),
+]
+
+const odd_distances: List<F64> = [0.0 / 0.0, -0.0, F64.infinity(), -F64.infinity()]
+
+pub fn random_case(seed: u64) -> Case {
+  var rng = random.new(seed)
+  width = 1 + rng.below(4)
+  records = List.filled_by(rng.below(40), _ => {
+    List.filled_by(width, _ => some_values[rng.below(some_values.size)])
+  })
+
+  groupings = List.filled_by(1 + rng.below(3), _ => {
+    List.filled_by(rng.below(3), _ => Size(rng.below(width)))
+  })
+
+  limit: ReuseLimit = match rng.below(3) {
+    0 => :unlimited
+    1 => :at_most(rng.below(3))
+    else => :per_record(records.map(_ => Size(rng.below(3))))
+  }
+
+  Case { records, groupings, limit, salt: rng.below(1000) }
+}
+
+pub fn odd_case(seed: u64) -> Case { Case { ..random_case(seed), has_odd_distances: true } }
+
+// An arbitrary number that depends on all of the values.
+fn Case.scramble(self, values: [Value?]) -> Int {
+  var hash = @salt
+  for byte in values.map(exact_text).join(",").bytes { hash = (hash * 31 + byte) % 1009 }
+  hash
+}
+
+// Printing a Value wouldn't do, since -0 prints as 0, and the text "1" as the number.
+fn exact_text(value: Value?) -> Text {
+  match value {
+    none => "?"
+    some(:text(text)) => "'{text}'"
+    some(:number(number)) => "{number.bits()}"
+  }
+}
+
+pub fn Case.distance(self, record: [Value?], donor: [Value]) -> F64? {
+  hash = @scramble(record + donor.map(value => some(value)))
+  if @has_odd_distances and odd_distances.get(hash % 31) is some(odd) { return odd }
+  number = hash % 4
+  if number == 3 { none } else { F64(number - 1) }
+}
+
+pub fn Case.is_valid(self, record: [Value]) -> Bool {
+  @scramble(record.map(value => some(value))) % 3 != 0
+}
+
+pub fn ending_of(run: fn() -> List<Outcome> fails Problem) -> Ending {
+  Ending.outcomes(run()) catch problem { Ending.problem(problem) }
+}
