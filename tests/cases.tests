@@ -9,6 +9,7 @@ pub data Case {
   limit: ReuseLimit,
   salt: Int,
   has_odd_distances: Bool = false,
+  scarcity: Int = 1,  // The distance allows about one donor in this many.
 }
 
 pub type Ending = outcomes(List<Outcome>) | problem(Problem)
@@ -47,6 +48,28 @@ pub fn random_case(seed: u64) -> Case {
 
 pub fn odd_case(seed: u64) -> Case { Case { ..random_case(seed), has_odd_distances: true } }
 
+// The records all differ, and few donors will do for each, so sharing needs long chains.
+pub fn scarce_case(seed: u64) -> Case {
+  var rng = random.new(seed)
+  records: List<List<Value?>> = List.filled_by(rng.below(60), _ => {
+    [:number(F64(rng.below(3))), :number(rng.float()), some_values[rng.below(2)]]
+  })
+
+  limit: ReuseLimit = if rng.chance(0.5) {
+    :at_most(1)
+  } else {
+    :per_record(records.map(_ => Size(rng.below(3))))
+  }
+
+  Case {
+    records,
+    groupings: [[0], []],
+    limit,
+    salt: rng.below(1000),
+    scarcity: 1 + records.size / 15,
+  }
+}
+
 // An arbitrary number that depends on all of the values.
 fn Case.scramble(self, values: [Value?]) -> Int {
   var hash = @salt
@@ -65,6 +88,7 @@ fn exact_text(value: Value?) -> Text {
 
 pub fn Case.distance(self, record: [Value?], donor: [Value]) -> F64? {
   hash = @scramble(record + donor.map(value => some(value)))
+  if hash / 4 % @scarcity != 0 { return none }
   if @has_odd_distances and odd_distances.get(hash % 31) is some(odd) { return odd }
   number = hash % 4
   if number == 3 { none } else { F64(number - 1) }
