@@ -5,7 +5,7 @@ pub module
 
 must not panic
 
-part chains, groups, input, lemmas, rules, search, sharing
+part chains, groups, input, lemmas, rules, search, sharing, sharing_lemmas
 
 import random
 

@@ -326,3 +326,31 @@ pub spec fn Problem.is_fault_in(
     :nan_distance(_, _) => false
   }
 }
+
+// The distance at which the donor could fill the record from this grouping, if its limit allowed.
+pub spec fn offer_at(
+  records: [List<Value?>],
+  groupings: [List<Size>],
+  at: Int,
+  level: Int,
+  donor: Int,
+  distance: pure fn([Value?], [Value]) -> F64?,
+  is_valid: pure fn([Value]) -> Bool,
+) -> F64? {
+  opaque
+
+  if not (0 <= at < records.size and 0 <= level < groupings.size) { return none }
+  record = records[at]
+  if not has_gap(record) or not is_in_group(records, record, groupings[level], donor) {
+    return none
+  }
+
+  offered = offer(record, records[donor], distance, is_valid) else return none
+  if offered.is_nan() { none } else { offered }
+}
+
+// The record was filled from an earlier level, or from this one by a donor that's no farther.
+pub spec fn Outcome.is_as_near_as(self, level: Int, distance: F64) -> Bool {
+  :filled(filled) = self else return false
+  filled.level < level or (filled.level == level and filled.distance <= distance)
+}

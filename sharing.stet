@@ -20,6 +20,13 @@ type Shares {
     } else {
       true
     })
+  claim @pool.holds(@records) and are_sound(@records)
+  claim every at in 0..@picks.size {
+    if @picks[at] is some(pick) { @borrowers[pick.donor].has(at) }
+  }
+  claim every donor in 0..@borrowers.size {
+    every at in @borrowers[donor] { @picks[at] is some(pick) and pick.donor == donor }
+  }
 
 fn share_out(
   records: [List<Value?>],
@@ -31,13 +38,26 @@ fn share_out(
 ) -> List<Outcome> fails Problem {
   require pool.donors.size == records.size and uses_left.size == records.size
   require records.all(record => record.size == pool.width)
+  proved require pool.holds(records) and are_sound(records)
+
+  spec groupings = (old pool).groupings()
+  claim succeeds or fails :nan_distance(_, _)
+  claim if succeeds {
+    result.size == records.size and every at in 0..records.size {
+      is_sound_outcome(records, groupings, records[at], result[at], distance, is_valid)
+    }
+  }
+
+  claim if succeeds {
+    every donor in 0..records.size { times_used(result, donor) <= (old uses_left)[donor] }
+  }
 
   picks: List<Pick?> = List.filled(records.size, none)
   borrowers = records.map(_ => List<Size>())
   var shares = Shares { records, pool, picks, uses_left, borrowers }, rng = random.new(seed)
   shares.take_turns(edit rng, distance, is_valid)
-  shares.fill_stranded(edit rng, distance, is_valid)
-  List.filled_by(shares.records.size, at => shares.outcome_for(at, distance, is_valid))
+  _ = shares.fill_stranded(edit rng, distance, is_valid)
+  shares.outcomes(distance, is_valid)
 }
 
 // Every record that's still unfilled has a turn at one grouping, before any tries the next.
@@ -47,16 +67,49 @@ fn Shares.take_turns(
   distance: pure fn([Value?], [Value]) -> F64?,
   is_valid: pure fn([Value]) -> Bool,
 ) fails Problem {
+  proved require @is_fair(distance, is_valid)
+  claim @is_fair(distance, is_valid) and @follows(old self)
+  claim succeeds or fails :nan_distance(_, _)
+
   for level in 0..@pool.levels.size {
+    invariant @is_fair(distance, is_valid) and @follows(old self)
+    invariant @has_offered(level, 0, distance, is_valid)
+
     for at in 0..@records.size {
-      if not @is_unfilled(at) { continue }
-      record = @records[at]
-      group = @pool.levels[level].donors_for(record)
-      candidates = @pool.candidates(at, record, group, @uses_left, distance)
-      chosen = @fairest(record, candidates, edit rng, is_valid) else continue
-      @give(at, Pick { donor: chosen.donor, level, distance: chosen.distance })
+      invariant @is_fair(distance, is_valid) and @follows(old self)
+      invariant @has_offered(level, at, distance, is_valid)
+
+      if @is_unfilled(at) { @take_turn(at, level, edit rng, distance, is_valid) }
     }
   }
+}
+
+fn Shares.take_turn(
+  edit self,
+  at: Size,
+  level: Size,
+  edit rng: random.Rng,
+  distance: pure fn([Value?], [Value]) -> F64?,
+  is_valid: pure fn([Value]) -> Bool,
+) fails Problem {
+  require at < @records.size and level < @pool.levels.size
+  proved require @is_unfilled(at) and @is_fair(distance, is_valid)
+  proved require @has_offered(level, at, distance, is_valid)
+  claim @is_fair(distance, is_valid) and @follows(old self)
+  claim if succeeds {
+    @has_offered(level, at + 1, distance, is_valid)
+  } else {
+    fails :nan_distance(_, _)
+  }
+
+  proof lists_the_offers(@pool, @records, at, level, distance, is_valid)
+  record = @records[at]
+  group = @pool.levels[level].donors_for(record)
+  candidates = @pool.candidates(at, record, group, @uses_left, distance)
+  best = @fairest(record, candidates, edit rng, is_valid)
+  proof nearest_is_fair(self, best, candidates, at, level, distance, is_valid)
+  chosen = best else return
+  @give(at, Pick { donor: chosen.donor, level, distance: chosen.distance })
 }
 
 fn Shares.is_unfilled(self, at: Size) -> Bool {
@@ -68,6 +121,14 @@ fn Shares.is_unfilled(self, at: Size) -> Bool {
 fn Shares.give(edit self, at: Size, pick: Pick) {
   require at < @records.size and is_donor(@pool.donors, pick.donor, @pool.width)
   require @uses_left[pick.donor] > 0
+  claim identical(@picks, (old @picks).with_item_at(at, some(pick)))
+  claim @uses_left == (old @uses_left).with_item_at(pick.donor, (old @uses_left)[pick.donor] - 1)
+  claim every donor in 0..@picks.size {
+    times_picked(@picks, donor)
+      == times_picked(old @picks, donor)
+        + Int(pick.donor == donor)
+        - Int((old @picks)[at] is some(former) and former.donor == donor)
+  }
 
   @uses_left[pick.donor] -= 1
   @assign(at, pick)
@@ -76,6 +137,13 @@ fn Shares.give(edit self, at: Size, pick: Pick) {
 // Sets the record's donor, and leaves it to the caller to count the uses.
 fn Shares.assign(edit self, at: Size, pick: Pick) {
   require at < @records.size and is_donor(@pool.donors, pick.donor, @pool.width)
+  claim identical(@picks, (old @picks).with_item_at(at, some(pick)))
+  claim every donor in 0..@picks.size {
+    times_picked(@picks, donor)
+      == times_picked(old @picks, donor)
+        + Int(pick.donor == donor)
+        - Int((old @picks)[at] is some(former) and former.donor == donor)
+  }
 
   if @picks[at] is some(former) { @borrowers[former.donor].retain(borrower => borrower != at) }
   @picks[at] = pick
@@ -94,10 +162,17 @@ fn Shares.fairest(
   proved require every candidate in candidates { not candidate.distance.is_nan() }
   proved require are_in_order(candidates)
   claim if result is some(chosen) { candidates.any(candidate => candidate.donor == chosen.donor) }
+  claim @pool.is_among_nearest(result, record, candidates, is_valid)
 
   nearest = try @pool.nearest_passing(record, candidates, is_valid)
   var tied: List<Candidate> = [nearest], fewest = @borrowers[nearest.donor].size
   for candidate in candidates {
+    invariant every one in tied {
+      one.distance == nearest.distance
+        and @pool.would_pass(record, one.donor, is_valid)
+        and any other in candidates { identical(other, one) }
+    }
+
     if candidate.distance != nearest.distance or candidate.donor == nearest.donor { continue }
     fills = @borrowers[candidate.donor].size
     if fills > fewest or not @pool.passes(record, candidate.donor, is_valid) { continue }
@@ -109,6 +184,40 @@ fn Shares.fairest(
   tied[rng.below(tied.size)]
 }
 
+fn Shares.outcomes(
+  self,
+  distance: pure fn([Value?], [Value]) -> F64?,
+  is_valid: pure fn([Value]) -> Bool,
+) -> List<Outcome> {
+  proved require @is_fair(distance, is_valid)
+    and @has_offered(@pool.levels.size, 0, distance, is_valid)
+  claim result.size == @records.size and every at in 0..@records.size {
+    result[at].shows(@picks[at])
+      and is_sound_outcome(
+        @records,
+        @pool.groupings(),
+        @records[at],
+        result[at],
+        distance,
+        is_valid,
+      )
+  }
+
+  claim every donor in 0..@records.size { times_used(result, donor) == times_picked(@picks, donor) }
+
+  var outcomes = List<Outcome>()
+  for at in 0..@records.size {
+    invariant outcomes.size == at
+    invariant every donor in 0..@records.size {
+      times_used(outcomes, donor) == times_picked(@picks[..at], donor)
+    }
+
+    outcomes.push(@outcome_for(at, distance, is_valid))
+  }
+
+  outcomes
+}
+
 fn Shares.outcome_for(
   self,
   at: Size,
@@ -116,10 +225,34 @@ fn Shares.outcome_for(
   is_valid: pure fn([Value]) -> Bool,
 ) -> Outcome {
   require at < @records.size
+  proved require @is_fair(distance, is_valid)
+    and @has_offered(@pool.levels.size, 0, distance, is_valid)
+  claim result.shows(@picks[at])
+  claim is_sound_outcome(@records, @pool.groupings(), @records[at], result, distance, is_valid)
 
   if @pool.donors[at] is some(values) { return :complete(values) }
   record = @records[at]
   if @picks[at] is some(pick) { return :filled(@pool.filled_from(record, pick)) }
+  prove every level in 0..@pool.levels.size {
+    every donor in 0..@records.size {
+      @pool.levels[level].listed_for(record).has(donor)
+        == is_in_group(@records, record, @pool.groupings()[level], donor)
+    }
+  } by {
+    lists_the_group(@pool.levels[level], @records, at)
+  }
+
+  prove every level in 0..@pool.levels.size {
+    every donor in 0..@records.size {
+      if @pool.levels[level].listed_for(record).has(donor)
+          and @pool.would_lend(record, donor, distance, is_valid) {
+        @uses_left[donor] == 0
+      }
+    }
+  } by {
+    lists_the_offers(@pool, @records, at, level, distance, is_valid)
+  }
+
   reason = @pool.why_unfilled(record, @uses_left, distance, is_valid)
   :unfilled(Unfilled { values: record, reason })
 }

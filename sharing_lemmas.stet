@@ -1,0 +1,371 @@
+// What the proofs know about the data of sharing. None of this is compiled.
+
+part of hotdeck
+
+spec fn times_picked(picks: [Pick?], donor: Int) -> Int {
+  picks.count(held => held is some(pick) and pick.donor == donor)
+}
+
+// Each donor's uses, spent and left, add up to what they did before, and none has more left.
+spec fn Shares.follows(self, before: Shares) -> Bool {
+  @picks.size == before.picks.size and every donor in 0..@picks.size {
+    @uses_left[donor] <= before.uses_left[donor]
+      and @uses_left[donor] + times_picked(@picks, donor)
+        == before.uses_left[donor] + times_picked(before.picks, donor)
+  }
+}
+
+// The donor would do at the pick's level and no earlier, and no better one has a use left.
+spec fn Pool.is_fair_pick(
+  self,
+  records: [List<Value?>],
+  uses_left: [Size],
+  at: Int,
+  pick: Pick,
+  distance: pure fn([Value?], [Value]) -> F64?,
+  is_valid: pure fn([Value]) -> Bool,
+) -> Bool {
+  offer_at(records, @groupings(), at, pick.level, pick.donor, distance, is_valid)
+      == some(pick.distance)
+    and (every level in 0..pick.level {
+      offer_at(records, @groupings(), at, level, pick.donor, distance, is_valid) is none
+    })
+    and every level in 0..@levels.size {
+      every donor in 0..uses_left.size {
+        if uses_left[donor] > 0
+            and offer_at(records, @groupings(), at, level, donor, distance, is_valid)
+              is some(offered) {
+          pick.level < level or (pick.level == level and pick.distance <= offered)
+        }
+      }
+    }
+}
+
+spec fn Shares.is_fair(
+  self,
+  distance: pure fn([Value?], [Value]) -> F64?,
+  is_valid: pure fn([Value]) -> Bool,
+) -> Bool {
+  every at in 0..@picks.size {
+    if @picks[at] is some(pick) {
+      @pool.is_fair_pick(@records, @uses_left, at, pick, distance, is_valid)
+    }
+  }
+}
+
+// Every donor that would do for the record at one of the first levels is used up.
+spec fn Pool.has_none_left(
+  self,
+  records: [List<Value?>],
+  uses_left: [Size],
+  at: Int,
+  level_count: Int,
+  distance: pure fn([Value?], [Value]) -> F64?,
+  is_valid: pure fn([Value]) -> Bool,
+) -> Bool {
+  every level in 0..level_count {
+    every donor in 0..uses_left.size {
+      if offer_at(records, @groupings(), at, level, donor, distance, is_valid) is not none {
+        uses_left[donor] == 0
+      }
+    }
+  }
+}
+
+// No unfilled record passed over a donor at its turns, which the first `count` have had at `level`.
+spec fn Shares.has_offered(
+  self,
+  level: Int,
+  count: Int,
+  distance: pure fn([Value?], [Value]) -> F64?,
+  is_valid: pure fn([Value]) -> Bool,
+) -> Bool {
+  every at in 0..@picks.size {
+    if @picks[at] is none {
+      @pool.has_none_left(@records, @uses_left, at, level + Int(at < count), distance, is_valid)
+    }
+  }
+}
+
+// Every donor that would do for the record has been reached.
+spec fn Pool.is_enclosed(
+  self,
+  records: [List<Value?>],
+  is_reached: [Bool],
+  at: Int,
+  distance: pure fn([Value?], [Value]) -> F64?,
+  is_valid: pure fn([Value]) -> Bool,
+) -> Bool {
+  every level in 0..@levels.size {
+    every donor in 0..is_reached.size {
+      if offer_at(records, @groupings(), at, level, donor, distance, is_valid) is not none {
+        is_reached[donor]
+      }
+    }
+  }
+}
+
+// The reached donors are used up. No other would do for a record that they fill, or for one of the
+// first `count` records that's unfilled.
+spec fn Shares.is_dead_end(
+  self,
+  is_reached: [Bool],
+  count: Int,
+  distance: pure fn([Value?], [Value]) -> F64?,
+  is_valid: pure fn([Value]) -> Bool,
+) -> Bool {
+  is_reached.size == @picks.size
+    and (every donor in 0..@picks.size {
+      if is_reached[donor] { @uses_left[donor] == 0 }
+    })
+    and every at in 0..@picks.size {
+      if (if @picks[at] is some(pick) { is_reached.get(pick.donor) == true } else { at < count }) {
+        @pool.is_enclosed(@records, is_reached, at, distance, is_valid)
+      }
+    }
+}
+
+// The mover is the stranded record, or holds the donor that the previous move wants.
+spec fn Search.displaces(self, mover: Size, previous: Size?, picks: [Pick?]) -> Bool {
+  position = previous else return mover == @stranded
+  position < @moves.size
+    and mover < picks.size
+    and picks[mover] is some(held)
+    and held.donor == @moves[position].pick.donor
+}
+
+// Each move follows from an earlier one.
+spec fn Search.is_tree(self, picks: [Pick?]) -> Bool {
+  every i, move in @moves {
+    @displaces(move.mover, move.previous, picks)
+      and if move.previous is some(previous) { previous < i } else { true }
+  }
+}
+
+// The donors that are reached are those that failed searches left, and one for each move.
+spec fn Search.marks_its_moves(self) -> Bool {
+  @is_dead.size == @is_reached.size
+    and (every j in 0..@moves.size {
+      every i in 0..j { @moves[i].pick.donor != @moves[j].pick.donor }
+    })
+    and (every move in @moves {
+      @is_dead.get(move.pick.donor) == false and @is_reached[move.pick.donor]
+    })
+    and (every donor in 0..@is_reached.size {
+      if @is_dead[donor] { @is_reached[donor] }
+    })
+    and every donor in 0..@is_reached.size {
+      if @is_reached[donor] and not @is_dead[donor] {
+        any move in @moves { move.pick.donor == donor }
+      }
+    }
+}
+
+spec fn Search.is_sound(
+  self,
+  shares: Shares,
+  distance: pure fn([Value?], [Value]) -> F64?,
+  is_valid: pure fn([Value]) -> Bool,
+) -> Bool {
+  @is_reached.size == shares.picks.size
+    and @stranded < shares.records.size
+    and has_gap(shares.records[@stranded])
+    and @is_tree(shares.picks)
+    and @marks_its_moves()
+    and (every donor in 0..@is_reached.size {
+      if @is_reached[donor] { shares.uses_left[donor] == 0 }
+    })
+    and every move in @moves {
+      shares.pool.is_fair_pick(
+        shares.records, shares.uses_left, move.mover, move.pick, distance, is_valid,
+      )
+    }
+}
+
+spec fn Search.extends(self, before: Search) -> Bool {
+  @is_reached.size == before.is_reached.size
+    and before.moves.size <= @moves.size
+    and (every i in 0..before.moves.size { identical(@moves[i], before.moves[i]) })
+    and @most_moves() == before.most_moves()
+    and every donor in 0..@is_reached.size {
+      if before.is_reached[donor] { @is_reached[donor] }
+    }
+}
+
+// Each new move is this record's, to one of the offers.
+spec fn Search.adds_only(
+  self,
+  before: Search,
+  mover: Size,
+  previous: Size?,
+  level: Size,
+  offers: [Candidate],
+) -> Bool {
+  every i in before.moves.size..@moves.size {
+    @moves[i].mover == mover
+      and @moves[i].previous == previous
+      and @moves[i].pick.level == level
+      and any offered in offers {
+        offered.donor == @moves[i].pick.donor
+          and identical(offered.distance, @moves[i].pick.distance)
+      }
+  }
+}
+
+// It has tried to move the stranded record, and all that hold the first `count` moves' donors.
+spec fn Search.has_tried(
+  self,
+  shares: Shares,
+  count: Int,
+  distance: pure fn([Value?], [Value]) -> F64?,
+  is_valid: pure fn([Value]) -> Bool,
+) -> Bool {
+  shares.pool.is_enclosed(shares.records, @is_reached, @stranded, distance, is_valid)
+    and count <= @moves.size
+    and every i in 0..count {
+      every at in 0..shares.picks.size {
+        if shares.picks[at] is some(held) and held.donor == @moves[i].pick.donor {
+          shares.pool.is_enclosed(shares.records, @is_reached, at, distance, is_valid)
+        }
+      }
+    }
+}
+
+// Each move reaches a new donor, so this stays the same as the search goes on.
+spec fn Search.most_moves(self) -> Int {
+  @moves.size + @is_reached.count(is_reached => not is_reached)
+}
+
+// A record's pick has changed only by the last move, or by one of the others.
+spec fn Search.explains(self, picks: [Pick?], before: [Pick?], last: Move) -> Bool {
+  picks.size == before.size and every at in 0..picks.size {
+    identical(picks[at], before[at])
+      or (at == last.mover and identical(picks[at], some(last.pick)))
+      or any move in @moves { at == move.mover and identical(picks[at], some(move.pick)) }
+  }
+}
+
+proof fn lists_the_offers(
+  pool: Pool,
+  records: [List<Value?>],
+  at: Size,
+  level: Size,
+  distance: pure fn([Value?], [Value]) -> F64?,
+  is_valid: pure fn([Value]) -> Bool,
+) {
+  require pool.holds(records) and are_sound(records)
+  require at < records.size and has_gap(records[at]) and level < pool.levels.size
+
+  spec record = records[at]
+  spec group = pool.levels[level].listed_for(record)
+  claim is_rising(group)
+  claim every donor in 0..records.size {
+    if offer_at(records, pool.groupings(), at, level, donor, distance, is_valid) is some(offered) {
+      group.has(donor)
+        and pool.would_pass(record, donor, is_valid)
+        and pool.donors[donor] is some(values)
+        and distance(record, values) == some(offered)
+    } else {
+      not (group.has(donor) and pool.would_lend(record, donor, distance, is_valid))
+    }
+  }
+
+  lists_the_group(pool.levels[level], records, at)
+}
+
+// The candidates that pass the check are just the donors that would do and have a use left.
+spec fn Shares.are_left(
+  self,
+  candidates: [Candidate],
+  at: Size,
+  level: Size,
+  distance: pure fn([Value?], [Value]) -> F64?,
+  is_valid: pure fn([Value]) -> Bool,
+) -> Bool {
+  at < @records.size
+    and (every found in candidates {
+      found.donor < @uses_left.size
+        and @uses_left[found.donor] > 0
+        and not found.distance.is_nan()
+        and (not @pool.would_pass(@records[at], found.donor, is_valid)
+          or offer_at(@records, @pool.groupings(), at, level, found.donor, distance, is_valid)
+            == some(found.distance))
+    })
+    and every donor in 0..@uses_left.size {
+      if @uses_left[donor] > 0
+          and offer_at(@records, @pool.groupings(), at, level, donor, distance, is_valid)
+            is some(offered) {
+        @pool.would_pass(@records[at], donor, is_valid)
+          and any found in candidates { found.donor == donor and found.distance == offered }
+      }
+    }
+}
+
+spec fn Pool.is_among_nearest(
+  self,
+  best: Candidate?,
+  record: [Value?],
+  candidates: [Candidate],
+  is_valid: pure fn([Value]) -> Bool,
+) -> Bool {
+  chosen = best
+    else return every other in candidates { not @would_pass(record, other.donor, is_valid) }
+  @would_pass(record, chosen.donor, is_valid)
+    and (any candidate in candidates { identical(candidate, chosen) })
+    and every other in candidates {
+      if @would_pass(record, other.donor, is_valid) { chosen.distance <= other.distance }
+    }
+}
+
+proof fn nearest_is_fair(
+  shares: Shares,
+  best: Candidate?,
+  candidates: [Candidate],
+  at: Size,
+  level: Size,
+  distance: pure fn([Value?], [Value]) -> F64?,
+  is_valid: pure fn([Value]) -> Bool,
+) {
+  require shares.are_left(candidates, at, level, distance, is_valid)
+  require shares.pool.has_none_left(shares.records, shares.uses_left, at, level, distance, is_valid)
+  require shares.pool.is_among_nearest(best, shares.records[at], candidates, is_valid)
+  claim if best is some(chosen) {
+    shares.pool.is_fair_pick(
+      shares.records,
+      shares.uses_left,
+      at,
+      Pick { donor: chosen.donor, level, distance: chosen.distance },
+      distance,
+      is_valid,
+    )
+  } else {
+    shares.pool.has_none_left(shares.records, shares.uses_left, at, level + 1, distance, is_valid)
+  }
+}
+
+spec fn Outcome.shows(self, held: Pick?) -> Bool {
+  :filled(filled) = self else return held is none
+  held is some(pick)
+    and filled.donor == pick.donor
+    and filled.level == pick.level
+    and identical(filled.distance, pick.distance)
+}
+
+// What `fill` claims of each outcome, however the donors are given out.
+spec fn is_sound_outcome(
+  records: [List<Value?>],
+  groupings: [List<Size>],
+  record: [Value?],
+  outcome: Outcome,
+  distance: pure fn([Value?], [Value]) -> F64?,
+  is_valid: pure fn([Value]) -> Bool,
+) -> Bool {
+  is_faithful(records, record, outcome)
+    and is_as_reported(records, groupings, record, outcome, distance, is_valid)
+    and match outcome {
+      :complete(_) => true
+      :filled(filled) => is_valid(filled.values)
+      :unfilled(unfilled) =>
+        unfilled.reason.is_true_of(records, groupings, record, distance, is_valid)
+    }
+}
