@@ -102,6 +102,12 @@ pub fn fill(
     }
   }
 
+  // With sharing, a distance that's reported is NaN, and to a donor that the record might have had.
+  // That the donor had a use left at that very turn is only tested.
+  claim if sharing is :fair(_) and fails :nan_distance(at, donor) {
+    is_nan_in_group(records, groupings, at, donor, distance) and reuse_limit.allows(donor, 1)
+  }
+
   // Observed values never change, and one record that was given complete fills all of the gaps.
   claim if succeeds {
     result.size == records.size
@@ -136,6 +142,24 @@ pub fn fill(
           is_no_better(records, groupings, records[at], donor, result[at], distance, is_valid)
         }
       }
+    }
+  }
+
+  // With sharing, no donor that would do and still has a use left is better than what a record got.
+  claim if sharing is :fair(_) and succeeds {
+    every at in 0..records.size {
+      every donor in 0..records.size {
+        if reuse_limit.allows(donor, times_used(result, donor) + 1) {
+          is_no_nearer(records, groupings, at, donor, result[at], distance, is_valid)
+        }
+      }
+    }
+  }
+
+  // And a record's level is the first grouping that it shares with its donor, even if it was moved.
+  claim if sharing is :fair(_) and succeeds {
+    every at in 0..records.size {
+      is_at_first_level(records, groupings, records[at], result[at])
     }
   }
 

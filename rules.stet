@@ -354,3 +354,45 @@ pub spec fn Outcome.is_as_near_as(self, level: Int, distance: F64) -> Bool {
   :filled(filled) = self else return false
   filled.level < level or (filled.level == level and filled.distance <= distance)
 }
+
+// Like `is_no_better`, but a tie may go either way, and a donor at a NaN distance wouldn't do.
+pub spec fn is_no_nearer(
+  records: [List<Value?>],
+  groupings: [List<Size>],
+  at: Int,
+  donor: Int,
+  outcome: Outcome,
+  distance: pure fn([Value?], [Value]) -> F64?,
+  is_valid: pure fn([Value]) -> Bool,
+) -> Bool {
+  every level in 0..groupings.size {
+    if offer_at(records, groupings, at, level, donor, distance, is_valid) is some(offered) {
+      outcome.is_as_near_as(level, offered)
+    }
+  }
+}
+
+pub spec fn is_at_first_level(
+  records: [List<Value?>],
+  groupings: [List<Size>],
+  record: [Value?],
+  outcome: Outcome,
+) -> Bool {
+  :filled(filled) = outcome else return true
+  every level, fields in groupings {
+    if is_in_group(records, record, fields, filled.donor) { filled.level <= level }
+  }
+}
+
+pub spec fn is_nan_in_group(
+  records: [List<Value?>],
+  groupings: [List<Size>],
+  at: Size,
+  donor: Size,
+  distance: pure fn([Value?], [Value]) -> F64?,
+) -> Bool {
+  at < records.size
+    and has_gap(records[at])
+    and is_in_any_group(records, groupings, records[at], donor)
+    and is_nan_away(records[at], records[donor], distance)
+}

@@ -52,6 +52,20 @@ fn share_out(
     every donor in 0..records.size { times_used(result, donor) <= (old uses_left)[donor] }
   }
 
+  claim if succeeds {
+    every at in 0..records.size {
+      every donor in 0..records.size {
+        if times_used(result, donor) < (old uses_left)[donor] {
+          is_no_nearer(records, groupings, at, donor, result[at], distance, is_valid)
+        }
+      }
+    }
+  }
+
+  claim if fails :nan_distance(at, donor) {
+    is_nan_in_group(records, groupings, at, donor, distance) and (old uses_left)[donor] > 0
+  }
+
   picks: List<Pick?> = List.filled(records.size, none)
   borrowers = records.map(_ => List<Size>())
   var shares = Shares { records, pool, picks, uses_left, borrowers }, rng = random.new(seed)
@@ -70,6 +84,9 @@ fn Shares.take_turns(
   proved require @is_fair(distance, is_valid)
   claim @is_fair(distance, is_valid) and @follows(old self)
   claim succeeds or fails :nan_distance(_, _)
+  claim if fails :nan_distance(seeker, donor) {
+    is_nan_in_group(@records, @pool.groupings(), seeker, donor, distance) and @uses_left[donor] > 0
+  }
 
   for level in 0..@pool.levels.size {
     invariant @is_fair(distance, is_valid) and @follows(old self)
@@ -100,6 +117,10 @@ fn Shares.take_turn(
     @has_offered(level, at + 1, distance, is_valid)
   } else {
     fails :nan_distance(_, _)
+  }
+
+  claim if fails :nan_distance(seeker, donor) {
+    is_nan_in_group(@records, @pool.groupings(), seeker, donor, distance) and @uses_left[donor] > 0
   }
 
   proof lists_the_offers(@pool, @records, at, level, distance, is_valid)

@@ -351,7 +351,7 @@ spec fn Outcome.shows(self, held: Pick?) -> Bool {
     and identical(filled.distance, pick.distance)
 }
 
-// What `fill` claims of each outcome, however the donors are given out.
+// What `fill` claims of each outcome by itself.
 spec fn is_sound_outcome(
   records: [List<Value?>],
   groupings: [List<Size>],
@@ -362,6 +362,7 @@ spec fn is_sound_outcome(
 ) -> Bool {
   is_faithful(records, record, outcome)
     and is_as_reported(records, groupings, record, outcome, distance, is_valid)
+    and is_at_first_level(records, groupings, record, outcome)
     and match outcome {
       :complete(_) => true
       :filled(filled) => is_valid(filled.values)
