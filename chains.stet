@@ -14,6 +14,7 @@ type Search {
   is_dead: ProofOnly<List<Bool>>,  // What `is_reached` was when it began.
 }
 
+// Returns the donors that no chain can free, which are the proof that no more can be filled.
 fn Shares.fill_stranded(
   edit self,
   edit rng: random.Rng,

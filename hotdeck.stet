@@ -5,7 +5,7 @@ pub module
 
 must not panic
 
-part chains, groups, input, lemmas, rules, search, sharing, sharing_lemmas
+part chains, groups, input, lemmas, most_filled, rules, search, sharing, sharing_lemmas
 
 import random
 
@@ -141,6 +141,18 @@ pub fn fill(
         if reuse_limit.allows(donor, times_used(result[..at], donor) + 1) {
           is_no_better(records, groupings, records[at], donor, result[at], distance, is_valid)
         }
+      }
+    }
+  }
+
+  // With sharing, no other way of giving out the donors fills more records.
+  claim if sharing is :fair(_) and succeeds {
+    every other: List<Size?> {
+      if would_all_do(records, groupings, other, distance, is_valid)
+          and (every donor in 0..records.size {
+            reuse_limit.allows(donor, times_named(other, donor))
+          }) {
+        planned_count(other) <= filled_count(result)
       }
     }
   }

@@ -396,3 +396,28 @@ pub spec fn is_nan_in_group(
     and is_in_any_group(records, groupings, records[at], donor)
     and is_nan_away(records[at], records[donor], distance)
 }
+
+// `plan` has a donor or none for each record, and each donor could fill its record.
+pub spec fn would_all_do(
+  records: [List<Value?>],
+  groupings: [List<Size>],
+  plan: [Size?],
+  distance: pure fn([Value?], [Value]) -> F64?,
+  is_valid: pure fn([Value]) -> Bool,
+) -> Bool {
+  plan.size == records.size and every at in 0..records.size {
+    if plan[at] is some(donor) {
+      has_gap(records[at]) and would_do(records, groupings, records[at], donor, distance, is_valid)
+    }
+  }
+}
+
+pub spec fn times_named(plan: [Size?], donor: Int) -> Int {
+  plan.count(given => given is some(named) and named == donor)
+}
+
+pub spec fn planned_count(plan: [Size?]) -> Int { plan.count(given => given is not none) }
+
+pub spec fn filled_count(outcomes: [Outcome]) -> Int {
+  outcomes.count(outcome => outcome is :filled(_))
+}

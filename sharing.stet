@@ -62,6 +62,15 @@ fn share_out(
     }
   }
 
+  claim if succeeds {
+    every other: List<Size?> {
+      if would_all_do(records, groupings, other, distance, is_valid)
+          and is_within(other, old uses_left) {
+        planned_count(other) <= filled_count(result)
+      }
+    }
+  }
+
   claim if fails :nan_distance(at, donor) {
     is_nan_in_group(records, groupings, at, donor, distance) and (old uses_left)[donor] > 0
   }
@@ -70,7 +79,16 @@ fn share_out(
   borrowers = records.map(_ => List<Size>())
   var shares = Shares { records, pool, picks, uses_left, borrowers }, rng = random.new(seed)
   shares.take_turns(edit rng, distance, is_valid)
-  _ = shares.fill_stranded(edit rng, distance, is_valid)
+  is_dead = shares.fill_stranded(edit rng, distance, is_valid)
+  prove every other: List<Size?> {
+    if would_all_do(records, groupings, other, distance, is_valid)
+        and is_within(other, old uses_left) {
+      planned_count(other) <= picked_count(shares.picks)
+    }
+  } by {
+    fills_the_most(shares, is_dead, other, distance, is_valid)
+  }
+
   shares.outcomes(distance, is_valid)
 }
 
@@ -225,10 +243,11 @@ fn Shares.outcomes(
   }
 
   claim every donor in 0..@records.size { times_used(result, donor) == times_picked(@picks, donor) }
+  claim filled_count(result) == picked_count(@picks)
 
   var outcomes = List<Outcome>()
   for at in 0..@records.size {
-    invariant outcomes.size == at
+    invariant outcomes.size == at and filled_count(outcomes) == picked_count(@picks[..at])
     invariant every donor in 0..@records.size {
       times_used(outcomes, donor) == times_picked(@picks[..at], donor)
     }
