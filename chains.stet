@@ -70,8 +70,7 @@ fn Search.unmark(edit self) {
   proved require @marks_its_moves()
   claim @is_reached == @is_dead
 
-  for at, move in @moves {
-    invariant every i in 0..at { not @is_reached[@moves[i].pick.donor] }
+  for move in @moves {
     invariant every donor in 0..@is_reached.size {
       if @is_reached[donor] { (old @is_reached)[donor] } else { not @is_dead[donor] }
     }
@@ -93,17 +92,10 @@ fn Shares.make_moves(edit self, search: Search, last: Move) {
   @give(last.mover, last.pick)
   var next = last.previous
   while next is some(position) {
-    invariant search.explains(@picks, old @picks, last)
     invariant if next is some(i) {
       i < search.moves.size and every j in 0..=i {
         identical(@picks[search.moves[j].mover], (old @picks)[search.moves[j].mover])
       }
-    }
-
-    invariant if next is some(i) {
-      i < search.moves.size and @picks[search.stranded] is none
-    } else {
-      @picks[search.stranded] is not none
     }
 
     invariant every donor in 0..@picks.size {
@@ -116,7 +108,6 @@ fn Shares.make_moves(edit self, search: Search, last: Move) {
     decreases if next is some(i) { i + 1 } else { 0 }
 
     move = search.moves[position]
-    prove identical(@picks[move.mover], (old @picks)[move.mover])
     @assign(move.mover, move.pick)
     next = move.previous
   }
@@ -158,8 +149,7 @@ fn Shares.find_chain(
 
   var next: Size = 0
   while next < search.moves.size {
-    invariant search.moves.all(move => move.is_in_range(@pool, search.moves.size))
-    invariant search.is_sound(self, distance, is_valid)
+    // Once `next` catches up, no record that the search has met can leave the reached donors.
     invariant search.has_tried(self, next, distance, is_valid)
     decreases search.most_moves() - next
 
@@ -199,7 +189,6 @@ fn Shares.try_to_free(
 
   borrowers = @borrowers[search.moves[position].pick.donor]
   for count, borrower in borrowers {
-    invariant search.moves.all(move => move.is_in_range(@pool, search.moves.size))
     invariant position < search.moves.size
     invariant search.is_sound(self, distance, is_valid) and search.extends(old search)
     invariant every i in 0..count {
@@ -291,8 +280,6 @@ fn Search.add_moves(
 
   order = offers.sorted_indexes((a, b) => a.distance < b.distance)
   for count, position in order {
-    invariant @marks_its_moves() and @extends(old self)
-    invariant @adds_only(old self, mover, previous, level, offers)
     invariant every i in 0..order.size { @is_reached[offers[order[i]].donor] == (i < count) }
 
     pick = Pick { donor: offers[position].donor, level, distance: offers[position].distance }
@@ -334,7 +321,6 @@ fn Shares.offers(
   var offers = List<Candidate>()
   group = @pool.levels[level].donors_for(record)
   for count, donor in group {
-    invariant are_in_order(offers)
     invariant every found in offers { count > 0 and found.donor <= group[count - 1] }
     invariant every i in 0..count {
       if not is_reached[group[i]] and @pool.would_lend(record, group[i], distance, is_valid) {

@@ -65,6 +65,8 @@ proof fn no_more_from_dead(plan: [Size?], picks: [Pick?], is_dead: [Bool], end: 
   if end > 0 {
     donor = end - 1
     no_more_from_dead(plan, picks, is_dead, donor)
+
+    // Each side grows by this donor's uses, if it's dead.
     prove planned_from_dead(plan, is_dead, end)
       == planned_from_dead(plan, is_dead, donor)
         + if is_dead[donor] { times_named(plan, donor) } else { 0 }
