@@ -1,7 +1,7 @@
 # Notes
 
 ## Open questions
-- **Does the time for sharing "in groups of 1,000" cover a last grouping of `[]`?** It's taken not to, since that makes one wide group, for which the owner has said that the README's warnings are enough. Chains are far slower there than anything without sharing.
+- **Does the time for sharing "in groups of 1,000" cover a last grouping of `[]`?** It's taken not to, since that makes one wide group, for which the owner has said that the README's warnings are enough. With `[[town]]`, 100,000 such records take about a second. With `[[town], []]` they can take over 15 minutes, since showing that a chain is the shortest means measuring most pairs of records and donors, and pairs aren't kept.
 
 ## Rules that must always hold
 1. A value that I observed never changes, and no record is lost or moved.

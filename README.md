@@ -1,7 +1,7 @@
 # hotdeck
 A Stet package that fills a record's missing fields with values from a similar complete record, its *donor*, so that every filled value is one that really occurs. Statisticians call this nearest-neighbor hot-deck imputation.
 
-You give it records, a distance, a validity check, groupings and a reuse limit. It takes the nearest donor in the record's group that gives a valid record, and widens the group in your order when none will do. Every borrowed value is marked.
+You give it records, a distance, a validity check, groupings and a reuse limit. It takes the nearest donor in the record's group that gives a valid record, and widens the group in your order when none will do. Every borrowed value is marked. Donors go first come, first served, unless you ask it to [share them out](#sharing-the-donors-out).
 
 ## Using it
 Add it to your project with `stet add DIR stats/hotdeck`, where DIR is this folder.
@@ -66,6 +66,7 @@ demo/main.stet does the same for a survey in CSV. To try it: `stet build demo/ma
 | `is_valid` | Whether a record is acceptable as a donor would fill it. |
 | `groupings` | The lists of fields that a donor must share with the record, in the order to try them. `[]` among them means any donor, and the default is `[[]]`. A grouping is passed over if the record lacks one of its fields. |
 | `reuse_limit` | How many records a donor may fill in this call: `:unlimited`, which is the default, `:at_most(n)`, or `:per_record(limits)` with a limit for each record. |
+| `sharing` | How the donors are given out: `:first_come`, which is the default, or `:fair(seed)` with any whole number as the seed. |
 
 There's one outcome for each record, in the same order.
 
@@ -75,26 +76,62 @@ There's one outcome for each record, in the same order.
 | `:filled` | The `values`, `is_borrowed` for each of them, the `donor`'s position, its `distance`, and the `level`, which is the position of the grouping that gave it. |
 | `:unfilled` | The `values` as they were given, and a `reason`: `:no_donors` in its groups, `:all_rejected` by the distance or the check, or `:used_up`. |
 
-`fill` fails with a `Problem` if the records differ in size, a value is NaN, there are no groupings, a grouping names a field that isn't there, or a list of limits has the wrong size. It also fails if the distance is NaN to a donor that has uses left, in a group that the search reaches for that record. A NaN distance to a used-up donor counts as a rejection.
+`fill` fails with a `Problem` if the records differ in size, a value is NaN, there are no groupings, a grouping names a field that isn't there, or a list of limits has the wrong size. It also fails if the distance is NaN to a donor that has uses left, in the group that's searched at a record's turn. A NaN distance to a used-up donor counts as a rejection.
 
-- **Order matters.** Records are served in the order given, so put those that matter most first when donors are scarce. Of equally near donors the earliest wins, so shuffle the records first if their order could bias that.
+- **Order matters.** By default, records are served in the order given, so put those that matter most first when donors are scarce. Of equally near donors the earliest wins, so use sharing if the records' order could bias that.
 - **Complete records aren't checked.** To bar donors that fail your check, have the distance return none for them.
 - **Group large data.** Each record with gaps is measured against every donor that's left in its group. With a fifth of the records to fill, a million took 1 to 2 seconds in groups of 50, and 8 seconds in groups of 1,000, in 500 MB. 100,000 in a single group took 12 seconds.
 - **On large data, think twice before ending with `[]`.** A record that no donor will do for, say because its observed values already fail your check, tries every donor in all of its groups. With 1% of such records, 100,000 in groups of 50 took 0.03 seconds, but 3 seconds with `[]` as the last grouping, and that time quadruples when the data doubles. Leave such records out, or end with a narrower grouping.
 - **A limit of 0 doesn't make a group smaller.** Used-up donors are still stepped over for each record. To use only a sample of the donors, leave the others out of `records`.
 
+## Sharing the donors out
+Add a line to the call above:
+```diff
+     reuse_limit: :at_most(1),
++    sharing: :fair(2027),
+```
+
+Choose sharing when ties are common and the records are in some order. In a survey sorted by income, first come gives every tie to the poorest donor. Choose it too when donors are scarce, since it fills as many records as can be filled. That may cost some records a nearer donor, so keep the default if your earlier records should have the best ones, or if your groups are wide (see the times below).
+
+The same donors will do for a record either way. With sharing, they're given out like this:
+1. **Own group first.** Every record with gaps has a turn at the first grouping, in input order, before any tries the second, and so on. It takes the nearest donor there that will do and has a use left.
+2. **Ties are spread.** Of equally near donors, the one that fills the fewest records so far wins, even with no limit. A tie that's left is drawn, with each donor equally likely. The same input and seed give the same answer.
+3. **Nobody is stranded needlessly.** Each record that's still unfilled, in input order, may then take over a filled record's donor, if that record can move to another that will do. That may displace a third, and so on. A chain with the fewest moves is used, and its last record takes its best donor with a use left: the earliest grouping, then the nearest, then as in rule 2.
+
+Among equally short chains, the stranded record takes the best donor that it can: the earliest grouping, then the nearest, then the earliest in the input. If several of that donor's records could make way, the one that has had it longest does. Each displaced record but the last chooses in the same way.
+
+A moved record's values, `donor` and `distance` are those of its final donor, and its `level` is the first grouping that they share. `:used_up` means that some donor would do, but no chain frees one. While chains are sought, a NaN distance only rules that donor out for that record.
+
+Here half of the records have a gap, the limit is 1, and a donor is at most five years apart in age. Memory grows only with the number of records.
+
+| Records | Groupings | First come | Sharing | Memory |
+|-|-|-|-|-|
+| 100,000 | Groups of 1,000 | 0.3 s | 1 s | 50 MB |
+| 1,000,000 | Groups of 1,000 | 5 s | 9 to 17 s | 500 MB |
+| 20,000 | One group | 0.3 s | 8 to 11 s | 15 MB |
+| 20,000 | Groups of 1,000, then `[]` | 0.06 s | 4 to 24 s | 15 MB |
+
+**With scarce donors, don't share large data in a wide group, even as the last grouping.** The search for each chain may measure every filled record against every donor in its groups. With `[]` after the groups of 1,000, one survey of 100,000 still took a second, but another hadn't finished after 15 minutes.
+
 ## What's proved
-Whenever `fill` returns outcomes:
+Whenever `fill` returns outcomes, with sharing or without:
 - No record is lost or moved, and no observed value changes.
 - All of a record's gaps are filled from one donor, and exactly those values are marked.
 - A donor was complete as it was given, so a filled record never becomes one.
 - Every filled record passes the check. The search runs your check on each before it accepts it.
 - No donor exceeds its limit.
+- An unfilled record's reason is true. With `:no_donors`, none of its groups has a complete record. With `:all_rejected`, they have some, but none would do whatever the limits. With `:used_up`, at least one would do, and each that would has reached its limit.
+
+Without sharing:
 - A record's donor comes from the first grouping that has one that will do, and is the nearest there, leaving out those that earlier records used up. A tie goes to the earliest donor. A record stays unfilled only if no grouping has one.
-- An unfilled record's reason is true. With `:no_donors`, none of its groups has a complete record. With `:all_rejected`, they have some, but none would do whatever the limits. With `:used_up`, at least one would do, and each that would had reached its limit by this record's turn.
 - With the default groupings and limit, any donor may fill any number of records.
 
-It's also proved to refuse the malformed records, groupings and limits listed above, with a `Problem` that's true of them. On any other input, it fails exactly when a distance is NaN to a donor that has uses left, in a group that the search reaches, and it then names such a record and donor. So without a NaN distance it returns outcomes.
+With sharing:
+- No other way of giving out the donors, within your groups, distance, check and limits, fills more records.
+- No record ends with a donor, or with none, when a better one would do and has a use left. Better means from an earlier grouping, or nearer in the same.
+- A filled record's distance is the one to its donor, and its level is the first grouping that they share.
+
+It's also proved to refuse the malformed records, groupings and limits listed above, with a `Problem` that's true of them. On any other input, it fails only for a NaN distance from a record to a donor in one of its groups, and it names them. So without a NaN distance it returns outcomes. Without sharing, it's proved to fail exactly when such a donor has uses left, in a group that the search reaches.
 
 `fill` never panics, unless your distance or check does, or memory runs out. None of its indexes needs a check at run time, and a program that says `must not panic` can call it. It's proved to end, too.
 
@@ -104,10 +141,12 @@ That `fill` doesn't panic is proved for any distance and check. The rest is prov
 A claim of your own can rely on them, and they're then proved again for your distance and check. For that, write those so that they can't panic, with `record.get(age)` where the example has `record[age]`.
 
 ## What's only tested
+- With sharing: the order of the turns, that a tie goes to the donor that fills the fewest, that a chain is the shortest and which one is chosen, that a filled record stays filled, and exactly when a NaN fails the call. These are compared with a slow model on random tables, and have examples.
+- That the draw is fair and that a seed repeats it, over 3,000 seeds and 3,000 towns.
 - How a `Reason` or a `Problem` is worded, by examples.
 - That printing a `Value` loses no text and no digits, on generated values. -0 prints as 0.
 - That the first NaN distance is the one reported when several count, by comparison with a slow model on random tables.
 - That a new project can add the package with no warning of a panic, and rely on a claim of `fill`'s (test/importer.sh).
-- That the example above prints what it shows, and fills any pattern of gaps (test/readme.sh).
+- That the example above prints what it shows, with sharing too, and fills any pattern of gaps (test/readme.sh).
 
-The times above were measured by hand, with test/large.stet. If the input is malformed in several ways, nothing checks which of them is reported.
+The times above were measured by hand, with test/large.stet and test/large_shared.stet. If the input is malformed in several ways, nothing checks which of them is reported.

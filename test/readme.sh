@@ -16,6 +16,12 @@ block stet > src/main.stet
 stet run > "$scratch/printed"
 block text | diff - "$scratch/printed"
 
+# With the line that turns sharing on, these records get the same donors.
+block diff | sed -n 's/^+//p' > "$scratch/added"
+block stet | sed "/reuse_limit:/r $scratch/added" > src/main.stet
+grep -q 'sharing:' src/main.stet
+stet run | diff - "$scratch/printed"
+
 cat > src/main.tests <<'STET'
 import stats/hotdeck { Value }
 
