@@ -160,7 +160,8 @@ fn Shares.find_chain(
   none
 }
 
-// Tries to move each of the records that hold the donor which this move wants.
+// Tries to move each of the records that hold the donor which this move wants, unless it was
+// chosen for them.
 fn Shares.try_to_free(
   self,
   position: Size,
@@ -195,6 +196,7 @@ fn Shares.try_to_free(
       @pool.is_enclosed(@records, search.is_reached, borrowers[i], distance, is_valid)
     }
 
+    if @is_chosen[borrower] { continue }
     if @try_to_move(borrower, position, edit search, edit rng, distance, is_valid) is some(last) {
       return last
     }

@@ -53,6 +53,10 @@ inline fn Groups.donors_for(self, record: [Value?]) -> [Size] {
   @members[group]
 }
 
+fn Groups.are_together(self, record: [Value?], donor: [Value?]) -> Bool {
+  @fields.all(field => record.get(field) == donor.get(field))
+}
+
 fn group_key(record: [Value?], fields: [Size]) -> List<KeyPart> {
   require fields.all(field => field < record.size)
   claim result == key_of(record, fields)

@@ -5,7 +5,7 @@ pub module
 
 must not panic
 
-part chains, groups, input, lemmas, most_filled, rules, search, sharing, sharing_lemmas
+part chains, choices, groups, input, lemmas, most_filled, rules, search, sharing, sharing_lemmas
 
 import random
 
@@ -69,6 +69,9 @@ Reason is Shown {
 // With `sharing: :fair(seed)`, every record has a turn at one grouping before any tries the next.
 // Of equally near donors, the one that fills the fewest records wins, or else one is drawn. Filled
 // records are then moved to other donors, wherever that lets one more be filled.
+//
+// Each of `choices` names the donor for a record. They're applied first, count against the limits
+// and are never moved. The call fails at the first one that can't be followed.
 pub fn fill(
   records: [List<Value?>],
   distance: pure fn([Value?], [Value]) -> F64?,
@@ -76,6 +79,7 @@ pub fn fill(
   groupings: [List<Size>] = [[]],
   reuse_limit: ReuseLimit = :unlimited,
   sharing: Sharing = :first_come,
+  choices: [Choice] = [],
 ) -> List<Outcome> fails Problem {
   claim terminates
 
@@ -189,8 +193,9 @@ pub fn fill(
   check_reuse_limit(reuse_limit, records)
   pool = Pool.new(records, groupings)
   var uses_left = List.filled_by(records.size, at => reuse_limit.allowance(at, records.size))
+  chosen = pool.follow_choices(records, choices, edit uses_left, distance, is_valid)
   if sharing is :fair(seed) {
-    return share_out(records, pool, uses_left, seed, distance, is_valid)
+    return share_out(records, pool, chosen, uses_left, seed, distance, is_valid)
   }
 
   var outcomes = List<Outcome>()
@@ -209,6 +214,11 @@ pub fn fill(
             and hides_no_nan(records, groupings, records[i], donor, outcomes[i], distance)
         }
       }
+    }
+
+    if chosen[at] is some(pick) {
+      outcomes.push(:filled(pool.filled_from(records[at], pick)))
+      continue
     }
 
     proof nan_met_counts(records, groupings, reuse_limit, outcomes, uses_left, distance, is_valid)

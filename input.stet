@@ -9,6 +9,7 @@ pub type Problem =
   | unknown_field(level: Size, field: Size)
   | wrong_limit_count(count: Size, expected: Size)
   | nan_distance(record: Size, donor: Size)
+  | bad_choice(record: Size, donor: Size, objection: Objection)
 
 Problem is Shown {
   fn text(self) -> Text {
@@ -21,6 +22,8 @@ Problem is Shown {
       :wrong_limit_count(count, expected) =>
         "the list of reuse limits has size {count}, but the list of records has size {expected}"
       :nan_distance(record, donor) => "the distance from record {record} to record {donor} is NaN"
+      :bad_choice(record, donor, objection) =>
+        "record {record} can't be filled from donor {donor}: {objection}"
     }
   }
 }

@@ -323,7 +323,7 @@ pub spec fn Problem.is_fault_in(
       and count == limits.size
       and expected == records.size
       and count != expected
-    :nan_distance(_, _) => false
+    :nan_distance(_, _) | :bad_choice(_, _, _) => false
   }
 }
 

@@ -45,6 +45,10 @@ fn is_donor(donors: [List<Value>?], position: Size, width: Size) -> Bool {
   position < donors.size and donors[position] is some(values) and values.size == width
 }
 
+fn Pool.are_donors(self, picks: [Pick?]) -> Bool {
+  picks.all(held => if held is some(pick) { is_donor(@donors, pick.donor, @width) } else { true })
+}
+
 fn Pool.values_of(self, donor: Size) -> [Value] {
   require donor < @donors.size and @donors[donor] is not none
   claim @donors[donor] is some(values) and result.size == values.size

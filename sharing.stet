@@ -8,18 +8,16 @@ type Shares {
   records: [List<Value?>],
   pool: Pool,
   picks: List<Pick?>,
+  is_chosen: List<Bool>,  // Whether the caller chose the record's donor, so that it can't be moved.
   uses_left: List<Size>,
   borrowers: List<List<Size>>,
 }
   where pool.donors.size == records.size and picks.size == records.size,
     uses_left.size == records.size and borrowers.size == records.size,
+    is_chosen.size == records.size,
     records.all(record => record.size == pool.width),
     borrowers.all(filled => filled.all(at => at < records.size)),
-    picks.all(held => if held is some(pick) {
-      is_donor(pool.donors, pick.donor, pool.width)
-    } else {
-      true
-    })
+    pool.are_donors(picks)
   claim @pool.holds(@records) and are_sound(@records)
   claim every at in 0..@picks.size {
     if @picks[at] is some(pick) { @borrowers[pick.donor].has(at) }
@@ -31,6 +29,7 @@ type Shares {
 fn share_out(
   records: [List<Value?>],
   take pool: Pool,
+  take chosen: List<Pick?>,
   take uses_left: List<Size>,
   seed: Int,
   distance: pure fn([Value?], [Value]) -> F64?,
@@ -38,6 +37,7 @@ fn share_out(
 ) -> List<Outcome> fails Problem {
   require pool.donors.size == records.size and uses_left.size == records.size
   require records.all(record => record.size == pool.width)
+  require chosen.size == records.size and pool.are_donors(chosen)
   proved require pool.holds(records) and are_sound(records)
 
   spec groupings = (old pool).groupings()
@@ -75,9 +75,10 @@ fn share_out(
     is_nan_in_group(records, groupings, at, donor, distance) and (old uses_left)[donor] > 0
   }
 
-  picks: List<Pick?> = List.filled(records.size, none)
-  borrowers = records.map(_ => List<Size>())
-  var shares = Shares { records, pool, picks, uses_left, borrowers }, rng = random.new(seed)
+  is_chosen = chosen.map(held => held is not none)
+  borrowers = borrowers_of(chosen)
+  var shares = Shares { records, pool, picks: chosen, is_chosen, uses_left, borrowers }
+  var rng = random.new(seed)
   shares.take_turns(edit rng, distance, is_valid)
   is_dead = shares.fill_stranded(edit rng, distance, is_valid)
   prove every other: List<Size?> {
@@ -90,6 +91,18 @@ fn share_out(
   }
 
   shares.outcomes(distance, is_valid)
+}
+
+fn borrowers_of(picks: [Pick?]) -> List<List<Size>> {
+  require picks.all(held => if held is some(pick) { pick.donor < picks.size } else { true })
+  claim result.size == picks.size and result.all(filled => filled.all(at => at < picks.size))
+
+  var borrowers = picks.map(_ => List<Size>())
+  for at, held in picks {
+    if held is some(pick) { borrowers[pick.donor].push(at) }
+  }
+
+  borrowers
 }
 
 // Every record that's still unfilled has a turn at one grouping, before any tries the next.

@@ -1,12 +1,7 @@
 // With sharing, how a stranded record takes over a filled record's donor.
 
 import hotdeck { ReuseLimit, Value, fill }
-import ./helpers { anything, by_age, records, summaries, town_then_anywhere }
-
-fn within_five_years(record: [Value?], donor: [Value]) -> F64? {
-  years = try by_age(record, donor)
-  if years <= 5 { years } else { none }
-}
+import ./helpers { anything, by_age, records, summaries, town_then_anywhere, within_five_years }
 
 fn share_by(
   text: Str,

@@ -29,6 +29,11 @@ pub const town_then_anywhere: List<List<Size>> = [[0], []]
 
 pub fn by_age(record: [Value?], donor: [Value]) -> F64? { by_first(record[1..], donor[1..]) }
 
+pub fn within_five_years(record: [Value?], donor: [Value]) -> F64? {
+  years = try by_age(record, donor)
+  if years <= 5 { years } else { none }
+}
+
 pub fn share(text: Str, seed: Int, limit: ReuseLimit = :at_most(1)) -> List<Outcome> {
   fill(records(text), by_age, anything, town_then_anywhere, limit, :fair(seed))
 }

@@ -1,0 +1,98 @@
+// Following the caller's choices of donors, which come before any search.
+
+part of hotdeck
+
+// Fill this record from this donor. Both are positions among the records.
+pub data Choice { record: Size, donor: Size }
+
+// Why a choice can't be followed. If several are true, the first of them here is given.
+pub type Objection =
+  | no_such_record
+  | no_such_donor
+  | no_gaps
+  | already_chosen
+  | donor_has_gaps
+  | not_in_groups
+  | ruled_out
+  | nan_distance
+  | fails_check
+  | over_limit
+
+Objection is Shown {
+  fn text(self) -> Text {
+    match self {
+      :no_such_record => "the record doesn't exist"
+      :no_such_donor => "the donor doesn't exist"
+      :no_gaps => "the record has no gaps"
+      :already_chosen => "an earlier choice names the same record"
+      :donor_has_gaps => "the donor has gaps of its own"
+      :not_in_groups => "the donor is in none of the record's groups"
+      :ruled_out => "the distance rules the donor out"
+      :nan_distance => "the distance between them is NaN"
+      :fails_check => "the filled record wouldn't pass the check"
+      :over_limit => "the choices would take the donor over its reuse limit"
+    }
+  }
+}
+
+// Returns the pick for each record that has a choice, and spends a use of its donor.
+fn Pool.follow_choices(
+  self,
+  records: [List<Value?>],
+  choices: [Choice],
+  edit uses_left: List<Size>,
+  distance: pure fn([Value?], [Value]) -> F64?,
+  is_valid: pure fn([Value]) -> Bool,
+) -> List<Pick?> fails Problem {
+  require @donors.size == records.size and uses_left.size == records.size
+  require records.all(record => record.size == @width)
+  claim uses_left.size == records.size
+  claim if succeeds { result.size == records.size and @are_donors(result) }
+
+  var picks: List<Pick?> = List.filled(records.size, none)
+  for choice in choices {
+    invariant picks.size == records.size and uses_left.size == records.size and @are_donors(picks)
+
+    pick = @pick_for(records, choice, picks, uses_left, distance, is_valid) catch objection {
+      fail :bad_choice(choice.record, choice.donor, objection)
+    }
+
+    picks[choice.record] = pick
+    uses_left[pick.donor] -= 1
+  }
+
+  picks
+}
+
+// A choice overrides only which donor is best. It still has to be one that the search could use.
+fn Pool.pick_for(
+  self,
+  records: [List<Value?>],
+  choice: Choice,
+  picks: [Pick?],
+  uses_left: [Size],
+  distance: pure fn([Value?], [Value]) -> F64?,
+  is_valid: pure fn([Value]) -> Bool,
+) -> Pick fails Objection {
+  require @donors.size == records.size and picks.size == records.size
+  require uses_left.size == records.size and records.all(record => record.size == @width)
+  claim if succeeds {
+    choice.record < records.size
+      and is_donor(@donors, result.donor, @width)
+      and uses_left[result.donor] > 0
+  }
+
+  donor = choice.donor
+  record = records.get(choice.record) else fail :no_such_record
+  if donor >= records.size { fail :no_such_donor }
+  if @donors[choice.record] is not none { fail :no_gaps }
+  if picks[choice.record] is not none { fail :already_chosen }
+  if not is_donor(@donors, donor, @width) { fail :donor_has_gaps }
+  level = @levels.find_where(groups => groups.are_together(record, records[donor]))
+    else fail :not_in_groups
+  measured = distance(record, @values_of(donor)) else fail :ruled_out
+  if measured.is_nan() { fail :nan_distance }
+  if not @passes(record, donor, is_valid) { fail :fails_check }
+  if uses_left[donor] == 0 { fail :over_limit }
+  Pick { donor, level, distance: measured }
+}
