@@ -1,6 +1,6 @@
 // Random inputs, for comparing `fill` with its models.
 
-import hotdeck { Outcome, Problem, ReuseLimit, Value }
+import hotdeck { Choice, Outcome, Problem, ReuseLimit, Value }
 import random
 
 pub data Case {
@@ -8,6 +8,7 @@ pub data Case {
   groupings: List<List<Size>>,
   limit: ReuseLimit,
   salt: Int,
+  choices: List<Choice> = [],
   has_odd_distances: Bool = false,
   scarcity: Int = 1,  // The distance allows about one donor in this many.
 }
@@ -96,6 +97,14 @@ pub fn Case.distance(self, record: [Value?], donor: [Value]) -> F64? {
 
 pub fn Case.is_valid(self, record: [Value]) -> Bool {
   @scramble(record.map(value => some(value))) % 3 != 0
+}
+
+pub fn Case.allows(self, donor: Size, times: Int) -> Bool {
+  match @limit {
+    :unlimited => true
+    :at_most(limit) => times <= limit
+    :per_record(limits) => times <= limits[donor]
+  }
 }
 
 pub fn ending_of(run: fn() -> List<Outcome> fails Problem) -> Ending {

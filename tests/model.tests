@@ -1,10 +1,12 @@
 // Compares `fill` with a slow model, which is written from the spec and shares no code with it.
 
-import hotdeck { Filled, Outcome, Problem, Reason, Unfilled, Value, fill }
+import hotdeck { Filled, Objection, Outcome, Problem, Reason, Unfilled, Value, fill }
 import ./cases { Case, ending_of, odd_case, random_case }
+import ./choices_model { careless_case, chosen_ways, with_choices }
 
 fn Case.is_used_up(self, donor: Size, earlier: [Outcome]) -> Bool {
   used = earlier.count(outcome => outcome is :filled(filled) and filled.donor == donor)
+    + @choices.count(choice => choice.donor == donor and choice.record >= earlier.size)
   match @limit {
     :unlimited => false
     :at_most(limit) => used >= limit
@@ -47,12 +49,24 @@ fn Case.expected(self, record: [Value?], earlier: [Outcome]) -> Outcome {
 
 fn Case.expected_outcomes(self) -> List<Outcome> {
   var expected = List<Outcome>()
-  for record in @records { expected.push(@expected(record, expected)) }
+  for at, chosen in chosen_ways(self) {
+    expected.push(
+      if chosen is some(way) { :filled(way) } else { @expected(@records[at], expected) }
+    )
+  }
+
   expected
 }
 
 fn Case.outcomes(self) -> List<Outcome> {
-  fill(@records, (a, b) => @distance(a, b), record => @is_valid(record), @groupings, @limit)
+  fill(
+    @records,
+    (a, b) => @distance(a, b),
+    record => @is_valid(record),
+    @groupings,
+    @limit,
+    choices: @choices,
+  )
 }
 
 test "fill agrees with the model" (seed: u64) {
@@ -63,6 +77,24 @@ test "fill agrees with the model" (seed: u64) {
 test "fill agrees with the model when some distances are NaN, infinite or -0" (seed: u64) {
   case = odd_case(seed)
   expect ending_of(() => case.outcomes()) == ending_of(() => case.expected_outcomes())
+}
+
+test "fill agrees with the model when some donors are chosen" (seed: u64) {
+  case = with_choices(random_case(seed))
+  expect case.outcomes() == case.expected_outcomes()
+}
+
+test "fill agrees with the model when some choices can't be followed" (seed: u64) {
+  case = careless_case(seed)
+  expect ending_of(() => case.outcomes()) == ending_of(() => case.expected_outcomes())
+}
+
+test "the careless cases meet every objection, and some of them succeed" {
+  endings = List.filled_by(300, seed => ending_of(() => careless_case(u64(seed)).outcomes()))
+  expect endings.any(ending => ending is :outcomes(_))
+  for objection in Objection.all {
+    expect endings.any(ending => ending is :problem(:bad_choice(_, _, met)) and met == objection)
+  }
 }
 
 test "many of the cases with odd distances fail, and many don't" {

@@ -4,6 +4,7 @@
 import hotdeck { Filled, Outcome, Problem, Reason, Unfilled, fill }
 import random
 import ./cases { Case, ending_of, odd_case, random_case, scarce_case }
+import ./choices_model { careless_case, chosen_ways, with_choices }
 
 data Loan { record: Size, way: Filled }
 
@@ -41,13 +42,7 @@ fn Case.ways(self, at: Size) -> List<Filled> {
   ways.sorted_by(way => (way.level, way.distance))
 }
 
-fn Case.allows(self, donor: Size, times: Int) -> Bool {
-  match @limit {
-    :unlimited => true
-    :at_most(limit) => times <= limit
-    :per_record(limits) => times <= limits[donor]
-  }
-}
+fn Case.is_chosen(self, at: Size) -> Bool { @choices.any(choice => choice.record == at) }
 
 fn Model.fills(self, donor: Size) -> Int { @loans.count(loan => loan.way.donor == donor) }
 
@@ -88,7 +83,8 @@ fn Model.take_turn(edit self, at: Size, level: Size) {
 fn Model.takeover(self, at: Size, movable: [Bool]) -> (Filled, Size)? {
   for way in @ways[at] {
     for loan in @loans {
-      if loan.way.donor == way.donor and movable[loan.record] { return (way, loan.record) }
+      if loan.way.donor != way.donor or @case.is_chosen(loan.record) { continue }
+      if movable[loan.record] { return (way, loan.record) }
     }
   }
 
@@ -121,6 +117,10 @@ fn Model.run(case: Case) -> Model {
   size = case.records.size
   ways = List.filled_by(size, at => case.ways(at))
   var model = Model { case, ways, rng: random.new(case.salt) }
+  for at, chosen in chosen_ways(case) {
+    if chosen is some(way) { model.lend(at, way) }
+  }
+
   for level in 0..case.groupings.size {
     for at in 0..size {
       if model.is_unfilled(at) { model.take_turn(at, level) }
@@ -157,6 +157,7 @@ fn Case.shared_out(self) -> List<Outcome> {
     @groupings,
     @limit,
     :fair(@salt),
+    @choices,
   )
 }
 
@@ -175,6 +176,22 @@ test "the scarce cases have chains of one to four moves" {
   for moves in 1..=4 { expect longest.has(moves) }
 }
 
+test "sharing agrees with the model when some donors are chosen" (seed: u64) {
+  for case in [with_choices(random_case(seed)), with_choices(scarce_case(seed))] {
+    expect case.shared_out() == case.modeled()
+  }
+}
+
+test "sharing agrees with the model when some choices can't be followed" (seed: u64) {
+  case = careless_case(seed)
+  expect ending_of(() => case.shared_out()) == ending_of(() => case.modeled())
+}
+
+test "the scarce cases still have chains when several donors are chosen" {
+  cases = List.filled_by(60, seed => with_choices(scarce_case(u64(seed))))
+  expect cases.count(case => case.choices.size >= 3 and Model.run(case).longest_chain > 0) >= 5
+}
+
 // Tries every way of giving out the donors to the records that remain.
 fn Case.most_filled(self, remaining: [List<Filled>], used: [Size]) -> Int {
   ways = remaining.first() else return 0
@@ -187,10 +204,23 @@ fn Case.most_filled(self, remaining: [List<Filled>], used: [Size]) -> Int {
   most
 }
 
-test "no other way of giving out the donors fills more records" (seed: u64) {
+fn small_case(seed: u64) -> Case {
   var case = Case { ..scarce_case(seed), scarcity: 1 }
   case.records.truncate(12)
   if edit case.limit is :per_record(limits) { limits.truncate(12) }
+  case
+}
+
+test "no other way of giving out the donors fills more records" (seed: u64) {
+  case = small_case(seed)
   ways = List.filled_by(case.records.size, at => case.ways(at))
   expect case.shared_out().count(outcome => outcome is :filled(_)) == case.most_filled(ways, [])
+}
+
+test "no other way that follows the choices fills more records" (seed: u64) {
+  case = with_choices(small_case(seed))
+  ways =
+    List.filled_by(case.records.size, at => if case.is_chosen(at) { [] } else { case.ways(at) })
+  most = case.choices.size + case.most_filled(ways, case.choices.map(choice => choice.donor))
+  expect case.shared_out().count(outcome => outcome is :filled(_)) == most
 }
