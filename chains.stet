@@ -86,6 +86,7 @@ fn Shares.make_moves(edit self, search: Search, last: Move) {
   proved require search.stranded < @picks.size and @picks[search.stranded] is none
   proved require search.is_tree(@picks) and search.displaces(last.mover, last.previous, @picks)
   proved require search.marks_its_moves()
+  proved require @may_move(last.mover) and every move in search.moves { @may_move(move.mover) }
   claim @follows(old self) and @picks[search.stranded] is not none
   claim search.explains(@picks, old @picks, last)
 
@@ -130,6 +131,7 @@ fn Shares.find_chain(
   require search.stranded < @records.size
   require search.is_reached.size == @records.size and search.moves.is_empty()
   proved require search.is_sound(self, distance, is_valid) and @is_fair(distance, is_valid)
+  proved require @may_move(search.stranded)
   claim search.moves.all(move => move.is_in_range(@pool, search.moves.size))
   claim if result is some(last) {
     last.is_in_range(@pool, search.moves.size) and @uses_left[last.pick.donor] > 0
@@ -138,6 +140,7 @@ fn Shares.find_chain(
   claim search.is_sound(self, distance, is_valid)
   claim if result is some(last) {
     search.displaces(last.mover, last.previous, @picks)
+      and @may_move(last.mover)
       and @pool.is_fair_pick(@records, @uses_left, last.mover, last.pick, distance, is_valid)
   } else {
     search.has_tried(self, search.moves.size, distance, is_valid)
@@ -183,6 +186,7 @@ fn Shares.try_to_free(
   claim search.is_sound(self, distance, is_valid) and search.extends(old search)
   claim if result is some(last) {
     search.displaces(last.mover, last.previous, @picks)
+      and @may_move(last.mover)
       and @pool.is_fair_pick(@records, @uses_left, last.mover, last.pick, distance, is_valid)
   } else {
     search.has_tried(self, position + 1, distance, is_valid)
@@ -193,7 +197,8 @@ fn Shares.try_to_free(
     invariant position < search.moves.size
     invariant search.is_sound(self, distance, is_valid) and search.extends(old search)
     invariant every i in 0..count {
-      @pool.is_enclosed(@records, search.is_reached, borrowers[i], distance, is_valid)
+      @is_chosen[borrowers[i]]
+        or @pool.is_enclosed(@records, search.is_reached, borrowers[i], distance, is_valid)
     }
 
     if @is_chosen[borrower] { continue }
@@ -221,6 +226,7 @@ fn Shares.try_to_move(
   require search.moves.all(move => move.is_in_range(@pool, search.moves.size))
   proved require search.is_sound(self, distance, is_valid)
   proved require search.displaces(mover, previous, @picks) and has_gap(@records[mover])
+  proved require @may_move(mover)
   claim search.moves.size >= old search.moves.size
   claim search.moves.all(move => move.is_in_range(@pool, search.moves.size))
   claim if result is some(last) {
@@ -230,6 +236,7 @@ fn Shares.try_to_move(
   claim search.is_sound(self, distance, is_valid) and search.extends(old search)
   claim if result is some(last) {
     search.displaces(last.mover, last.previous, @picks)
+      and @may_move(last.mover)
       and @pool.is_fair_pick(@records, @uses_left, last.mover, last.pick, distance, is_valid)
   } else {
     @pool.is_enclosed(@records, search.is_reached, mover, distance, is_valid)

@@ -40,18 +40,55 @@ fn Pool.follow_choices(
   self,
   records: [List<Value?>],
   choices: [Choice],
+  reuse_limit: ProofOnly<ReuseLimit>,
   edit uses_left: List<Size>,
   distance: pure fn([Value?], [Value]) -> F64?,
   is_valid: pure fn([Value]) -> Bool,
 ) -> List<Pick?> fails Problem {
   require @donors.size == records.size and uses_left.size == records.size
   require records.all(record => record.size == @width)
+  proved require @holds(records) and is_well_formed(records, @groupings(), reuse_limit)
+  proved require every donor in 0..records.size {
+    uses_left[donor] == reuse_limit.allowance(donor, records.size)
+  }
+
   claim uses_left.size == records.size
   claim if succeeds { result.size == records.size and @are_donors(result) }
+  claim succeeds
+    == can_follow(records, @groupings(), reuse_limit, choices, choices.size, distance, is_valid)
+  claim if fails problem {
+    problem.is_first_bad_choice(records, @groupings(), reuse_limit, choices, distance, is_valid)
+  }
+
+  claim if succeeds {
+    are_picks_of(result, choices) and @are_sound_picks(records, result, distance, is_valid)
+  }
+
+  claim if succeeds {
+    every donor in 0..records.size {
+      uses_left[donor] + times_picked(result, donor) == (old uses_left)[donor]
+        and times_picked(result, donor) == times_chosen(choices, donor)
+    }
+  }
+
+  claim if succeeds {
+    every at in 0..=records.size {
+      every donor in 0..records.size {
+        times_reserved(choices, at, donor) == times_picked(result[at..], donor)
+      }
+    }
+  }
 
   var picks: List<Pick?> = List.filled(records.size, none)
-  for choice in choices {
+  for count, choice in choices {
     invariant picks.size == records.size and uses_left.size == records.size and @are_donors(picks)
+    invariant can_follow(records, @groupings(), reuse_limit, choices, count, distance, is_valid)
+    invariant are_picks_of(picks, choices[..count]) and have_distinct_records(choices[..count])
+    invariant @are_sound_picks(records, picks, distance, is_valid)
+    invariant every donor in 0..records.size {
+      uses_left[donor] + times_picked(picks, donor) == (old uses_left)[donor]
+        and times_picked(picks, donor) == times_chosen(choices[..count], donor)
+    }
 
     pick = @pick_for(records, choice, picks, uses_left, distance, is_valid) catch objection {
       fail :bad_choice(choice.record, choice.donor, objection)
@@ -59,6 +96,14 @@ fn Pool.follow_choices(
 
     picks[choice.record] = pick
     uses_left[pick.donor] -= 1
+  }
+
+  prove every at in 0..=records.size {
+    every donor in 0..records.size {
+      times_reserved(choices, at, donor) == times_picked(picks[at..], donor)
+    }
+  } by {
+    counts_reserved(picks, choices, at, donor)
   }
 
   picks
@@ -76,10 +121,17 @@ fn Pool.pick_for(
 ) -> Pick fails Objection {
   require @donors.size == records.size and picks.size == records.size
   require uses_left.size == records.size and records.all(record => record.size == @width)
+  proved require @holds(records) and are_sound(records)
   claim if succeeds {
     choice.record < records.size
       and is_donor(@donors, result.donor, @width)
       and uses_left[result.donor] > 0
+  }
+
+  claim if succeeds {
+    result.donor == choice.donor
+      and picks[choice.record] is none
+      and @is_sound_pick(records, choice.record, result, distance, is_valid)
   }
 
   donor = choice.donor

@@ -5,7 +5,8 @@ pub module
 
 must not panic
 
-part chains, choices, groups, input, lemmas, most_filled, rules, search, sharing, sharing_lemmas
+part chains, choices, first_come, groups, input, search, sharing
+part lemmas, most_filled, rules, sharing_lemmas
 
 import random
 
@@ -83,23 +84,37 @@ pub fn fill(
 ) -> List<Outcome> fails Problem {
   claim terminates
 
-  // Malformed input is refused for a true reason, and the only other failure is a NaN distance.
-  claim if is_well_formed(records, groupings, reuse_limit) {
+  // Malformed input is refused for a true reason, and then the first choice that can't be followed.
+  // The only other failure is a NaN distance.
+  claim if not is_well_formed(records, groupings, reuse_limit) {
+    fails problem and problem.is_fault_in(records, groupings, reuse_limit)
+  } else if can_follow(records, groupings, reuse_limit, choices, choices.size, distance, is_valid) {
     succeeds or fails :nan_distance(_, _)
   } else {
-    fails problem and problem.is_fault_in(records, groupings, reuse_limit)
+    fails problem
+      and problem.is_first_bad_choice(records, groupings, reuse_limit, choices, distance, is_valid)
+  }
+
+  // A chosen record is filled from its chosen donor, at the first grouping that they share.
+  claim if succeeds {
+    every choice in choices {
+      choice.record < result.size
+        and result[choice.record].is_from(choice.donor)
+        and is_at_first_level(records, groupings, records[choice.record], result[choice.record])
+    }
   }
 
   // A distance that's reported is NaN, and the search had to consider that donor for that record.
   claim if sharing is :first_come and fails :nan_distance(at, donor) {
-    is_nan_that_counts(records, groupings, reuse_limit, at, donor, distance, is_valid)
+    is_nan_that_counts(records, groupings, reuse_limit, choices, at, donor, distance, is_valid)
   }
 
   // And no such distance goes unreported.
   claim if sharing is :first_come and succeeds {
     every at in 0..records.size {
       every donor in 0..records.size {
-        if reuse_limit.allows(donor, times_used(result[..at], donor) + 1) {
+        if not has_choice(choices, at)
+            and reuse_limit.allows(donor, times_taken(result[..at], choices, donor) + 1) {
           hides_no_nan(records, groupings, records[at], donor, result[at], distance)
         }
       }
@@ -109,7 +124,9 @@ pub fn fill(
   // With sharing, a distance that's reported is NaN, and to a donor that the record might have had.
   // That the donor had a use left at that very turn is only tested.
   claim if sharing is :fair(_) and fails :nan_distance(at, donor) {
-    is_nan_in_group(records, groupings, at, donor, distance) and reuse_limit.allows(donor, 1)
+    is_nan_in_group(records, groupings, at, donor, distance)
+      and not has_choice(choices, at)
+      and reuse_limit.allows(donor, times_chosen(choices, donor) + 1)
   }
 
   // Observed values never change, and one record that was given complete fills all of the gaps.
@@ -137,22 +154,24 @@ pub fn fill(
     }
   }
 
-  // No donor that would do, and that earlier records hadn't used up, is better than what it got.
-  // The earlier level is better, then the nearer donor, and in a tie the earlier donor.
+  // Unless a record's donor was chosen, none that would do and wasn't used up at its turn is
+  // better. The earlier level is better, then the nearer donor, and in a tie the earlier donor.
   claim if sharing is :first_come and succeeds {
     every at in 0..records.size {
       every donor in 0..records.size {
-        if reuse_limit.allows(donor, times_used(result[..at], donor) + 1) {
+        if not has_choice(choices, at)
+            and reuse_limit.allows(donor, times_taken(result[..at], choices, donor) + 1) {
           is_no_better(records, groupings, records[at], donor, result[at], distance, is_valid)
         }
       }
     }
   }
 
-  // With sharing, no other way of giving out the donors fills more records.
+  // With sharing, no other way of giving out the donors that keeps the choices fills more records.
   claim if sharing is :fair(_) and succeeds {
     every other: List<Size?> {
       if would_all_do(records, groupings, other, distance, is_valid)
+          and keeps_choices(other, choices)
           and (every donor in 0..records.size {
             reuse_limit.allows(donor, times_named(other, donor))
           }) {
@@ -161,11 +180,13 @@ pub fn fill(
     }
   }
 
-  // With sharing, no donor that would do and still has a use left is better than what a record got.
+  // With sharing, no donor that would do and still has a use left is better than what a record got,
+  // unless that was chosen.
   claim if sharing is :fair(_) and succeeds {
     every at in 0..records.size {
       every donor in 0..records.size {
-        if reuse_limit.allows(donor, times_used(result, donor) + 1) {
+        if not has_choice(choices, at)
+            and reuse_limit.allows(donor, times_used(result, donor) + 1) {
           is_no_nearer(records, groupings, at, donor, result[at], distance, is_valid)
         }
       }
@@ -193,41 +214,28 @@ pub fn fill(
   check_reuse_limit(reuse_limit, records)
   pool = Pool.new(records, groupings)
   var uses_left = List.filled_by(records.size, at => reuse_limit.allowance(at, records.size))
-  chosen = pool.follow_choices(records, choices, edit uses_left, distance, is_valid)
-  if sharing is :fair(seed) {
-    return share_out(records, pool, chosen, uses_left, seed, distance, is_valid)
+  chosen = pool.follow_choices(
+    records,
+    choices,
+    proof_only(reuse_limit),
+    edit uses_left,
+    distance,
+    is_valid,
+  )
+
+  match sharing {
+    :first_come => serve_in_order(
+      records,
+      pool,
+      chosen,
+      uses_left,
+      proof_only(reuse_limit),
+      proof_only(choices),
+      distance,
+      is_valid,
+    )
+    :fair(seed) => share_out(records, pool, chosen, uses_left, seed, distance, is_valid)
   }
-
-  var outcomes = List<Outcome>()
-  for at in 0..records.size {
-    invariant outcomes.size == at and uses_left.size == records.size
-    invariant every donor in 0..records.size {
-      uses_left[donor] + times_used(outcomes, donor) == reuse_limit.allowance(donor, records.size)
-    }
-
-    // Each record is judged by the donors that were left at its turn, which later turns don't
-    // change.
-    invariant every i in 0..at {
-      every donor in 0..records.size {
-        if reuse_limit.allows(donor, times_used(outcomes[..i], donor) + 1) {
-          is_no_better(records, groupings, records[i], donor, outcomes[i], distance, is_valid)
-            and hides_no_nan(records, groupings, records[i], donor, outcomes[i], distance)
-        }
-      }
-    }
-
-    if chosen[at] is some(pick) {
-      outcomes.push(:filled(pool.filled_from(records[at], pick)))
-      continue
-    }
-
-    proof nan_met_counts(records, groupings, reuse_limit, outcomes, uses_left, distance, is_valid)
-    outcome = pool.outcome_for(records, at, uses_left, distance, is_valid)
-    if outcome is :filled(filled) { uses_left[filled.donor] -= 1 }
-    outcomes.push(outcome)
-  }
-
-  outcomes
 }
 
 fn ReuseLimit.allowance(self, donor: Size, record_count: Size) -> Size {

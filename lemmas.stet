@@ -151,20 +151,109 @@ proof fn nan_met_counts(
   records: [List<Value?>],
   groupings: [List<Size>],
   reuse_limit: ReuseLimit,
+  choices: [Choice],
   earlier: List<Outcome>,
   uses_left: [Size],
   distance: pure fn([Value?], [Value]) -> F64?,
   is_valid: pure fn([Value]) -> Bool,
 ) {
-  require are_served_in_turn(records, groupings, reuse_limit, earlier, distance, is_valid)
+  require are_served_in_turn(records, groupings, reuse_limit, choices, earlier, distance, is_valid)
+  require not has_choice(choices, earlier.size)
   require uses_left.size == records.size and earlier.size <= 1 << 48
   require every donor in 0..records.size {
-    (uses_left[donor] > 0) == reuse_limit.allows(donor, times_used(earlier, donor) + 1)
+    (uses_left[donor] > 0) == reuse_limit.allows(donor, times_taken(earlier, choices, donor) + 1)
   }
 
   claim every donor in 0..records.size {
     if meets_nan(records, groupings, earlier.size, donor, uses_left, distance, is_valid) {
-      is_nan_that_counts(records, groupings, reuse_limit, earlier.size, donor, distance, is_valid)
+      is_nan_that_counts(
+        records, groupings, reuse_limit, choices, earlier.size, donor, distance, is_valid,
+      )
     }
   }
+}
+
+// The donor would do at the pick's level and distance, and at no earlier level.
+spec fn Pool.is_sound_pick(
+  self,
+  records: [List<Value?>],
+  at: Int,
+  pick: Pick,
+  distance: pure fn([Value?], [Value]) -> F64?,
+  is_valid: pure fn([Value]) -> Bool,
+) -> Bool {
+  offer_at(records, @groupings(), at, pick.level, pick.donor, distance, is_valid)
+      == some(pick.distance)
+    and every level in 0..pick.level {
+      offer_at(records, @groupings(), at, level, pick.donor, distance, is_valid) is none
+    }
+}
+
+spec fn Pool.are_sound_picks(
+  self,
+  records: [List<Value?>],
+  picks: [Pick?],
+  distance: pure fn([Value?], [Value]) -> F64?,
+  is_valid: pure fn([Value]) -> Bool,
+) -> Bool {
+  every at in 0..picks.size {
+    if picks[at] is some(pick) { @is_sound_pick(records, at, pick, distance, is_valid) }
+  }
+}
+
+// Just the chosen records have a pick, and it's of the chosen donor.
+spec fn are_picks_of(picks: [Pick?], choices: [Choice]) -> Bool {
+  (every choice in choices {
+    choice.record < picks.size and picks[choice.record] is some(pick) and pick.donor == choice.donor
+  })
+    and every at in 0..picks.size {
+      if picks[at] is not none { has_choice(choices, at) }
+    }
+}
+
+spec fn have_distinct_records(choices: [Choice]) -> Bool {
+  every j in 0..choices.size {
+    every i in 0..j { choices[i].record != choices[j].record }
+  }
+}
+
+// A donor's reserved uses can be counted by record as well as by choice.
+proof fn counts_reserved(picks: [Pick?], choices: [Choice], start: Int, donor: Int) {
+  require are_picks_of(picks, choices) and have_distinct_records(choices)
+  require 0 <= start <= picks.size
+  claim times_reserved(choices, start, donor) == times_picked(picks[start..], donor)
+  decreases picks.size - start
+
+  if start < picks.size {
+    counts_reserved(picks, choices, start + 1, donor)
+    reserves_once(choices, start, donor)
+  }
+}
+
+proof fn reserves_once(choices: [Choice], at: Int, donor: Int) {
+  require have_distinct_records(choices)
+  claim times_reserved(choices, at, donor)
+    == times_reserved(choices, at + 1, donor)
+      + Int(any choice in choices { choice.record == at and choice.donor == donor })
+
+  if choices.size > 0 { reserves_once(choices[..choices.size - 1], at, donor) }
+}
+
+// What `fill` claims of each outcome by itself.
+spec fn is_true_outcome(
+  records: [List<Value?>],
+  groupings: [List<Size>],
+  record: [Value?],
+  outcome: Outcome,
+  distance: pure fn([Value?], [Value]) -> F64?,
+  is_valid: pure fn([Value]) -> Bool,
+) -> Bool {
+  is_faithful(records, record, outcome)
+    and is_as_reported(records, groupings, record, outcome, distance, is_valid)
+    and match outcome {
+      :complete(_) => true
+      :filled(filled) => is_valid(filled.values)
+      :unfilled(unfilled) =>
+        unfilled.reason.is_true_of(records, groupings, record, distance, is_valid)
+    }
 }

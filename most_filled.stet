@@ -2,14 +2,21 @@
 //
 // Call a donor dead if a failed search reached it. The dead donors are used up, so no plan fills
 // more records from them. And every record that a live donor would do for is filled by a live one,
-// so no plan fills more from those either.
+// unless its donor was chosen, and then every plan agrees. So no plan fills more from those either.
 
 part of hotdeck
 
 spec fn picked_count(picks: [Pick?]) -> Int { picks.count(held => held is not none) }
 
-spec fn is_within(plan: [Size?], allowances: [Size]) -> Bool {
-  every donor in 0..allowances.size { times_named(plan, donor) <= allowances[donor] }
+// The plan has the chosen picks, and no more of a donor's uses than they left.
+spec fn is_within(plan: [Size?], chosen: [Pick?], uses_left: [Size]) -> Bool {
+  plan.size == chosen.size
+    and (every at in 0..plan.size {
+      if chosen[at] is some(pick) { plan[at] == some(pick.donor) }
+    })
+    and every donor in 0..uses_left.size {
+      times_named(plan, donor) <= times_picked(chosen, donor) + uses_left[donor]
+    }
 }
 
 spec fn is_dead_below(is_dead: [Bool], donor: Int, end: Int) -> Bool {
@@ -36,6 +43,12 @@ proof fn fills_the_most(
 
   require shares.is_dead_end(is_dead, records.size, distance, is_valid)
   require would_all_do(records, groupings, plan, distance, is_valid)
+  require every at in 0..records.size {
+    if shares.is_chosen[at] {
+      shares.picks[at] is some(pick) and plan[at] == some(pick.donor)
+    }
+  }
+
   require every donor in 0..records.size {
     times_named(plan, donor) <= shares.uses_left[donor] + times_picked(shares.picks, donor)
   }

@@ -1,7 +1,7 @@
 // A function that takes closures is proved for the ones that it's given. Those here look their
 // answers up in arbitrary tables, so they stand for any that always return.
 
-import ./hotdeck { Outcome, ReuseLimit, Sharing, Value, has_gap }
+import ./hotdeck { Choice, Outcome, ReuseLimit, Sharing, Value, has_gap }
 
 // The tables hold a number by its bits, since a closure can tell 0 from -0, though `==` can't.
 pub type Cell = gap | text(Text) | number(u64)
@@ -15,6 +15,7 @@ pub fn fill_by_tables(
   groupings: [List<Size>],
   reuse_limit: ReuseLimit,
   sharing: Sharing,
+  choices: [Choice],
 ) -> List<Outcome> {
   hotdeck.fill(
     records,
@@ -23,6 +24,7 @@ pub fn fill_by_tables(
     groupings,
     reuse_limit,
     sharing,
+    choices,
   )
 }
 

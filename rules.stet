@@ -211,22 +211,30 @@ pub spec fn hides_no_nan(
   }
 }
 
-// These could be the first records' outcomes: each has the best donor that was left for it.
+// These could be the first records' outcomes: each has its chosen donor, or else the best one that
+// was left for it.
 pub spec fn are_served_in_turn(
   records: [List<Value?>],
   groupings: [List<Size>],
   reuse_limit: ReuseLimit,
+  choices: [Choice],
   earlier: [Outcome],
   distance: pure fn([Value?], [Value]) -> F64?,
   is_valid: pure fn([Value]) -> Bool,
 ) -> Bool {
   earlier.size <= records.size
-    and (every donor in 0..records.size { reuse_limit.allows(donor, times_used(earlier, donor)) })
+    and (every donor in 0..records.size {
+      reuse_limit.allows(donor, times_taken(earlier, choices, donor))
+    })
+    and (every choice in choices {
+      if choice.record < earlier.size { earlier[choice.record].is_from(choice.donor) }
+    })
     and every at in 0..earlier.size {
       is_faithful(records, records[at], earlier[at])
         and is_as_reported(records, groupings, records[at], earlier[at], distance, is_valid)
         and every donor in 0..records.size {
-          if reuse_limit.allows(donor, times_used(earlier[..at], donor) + 1) {
+          if not has_choice(choices, at)
+              and reuse_limit.allows(donor, times_taken(earlier[..at], choices, donor) + 1) {
             is_no_better(records, groupings, records[at], donor, earlier[at], distance, is_valid)
           }
         }
@@ -239,22 +247,24 @@ pub spec fn is_considered(
   records: [List<Value?>],
   groupings: [List<Size>],
   reuse_limit: ReuseLimit,
+  choices: [Choice],
   earlier: [Outcome],
   record: [Value?],
   donor: Int,
   distance: pure fn([Value?], [Value]) -> F64?,
   is_valid: pure fn([Value]) -> Bool,
 ) -> Bool {
-  reuse_limit.allows(donor, times_used(earlier, donor) + 1) and any level in 0..groupings.size {
-    is_in_group(records, record, groupings[level], donor) and every tried in 0..level {
-      every other in 0..records.size {
-        if reuse_limit.allows(other, times_used(earlier, other) + 1)
-            and is_in_group(records, record, groupings[tried], other) {
-          offer(record, records[other], distance, is_valid) is none
+  reuse_limit.allows(donor, times_taken(earlier, choices, donor) + 1)
+    and any level in 0..groupings.size {
+      is_in_group(records, record, groupings[level], donor) and every tried in 0..level {
+        every other in 0..records.size {
+          if reuse_limit.allows(other, times_taken(earlier, choices, other) + 1)
+              and is_in_group(records, record, groupings[tried], other) {
+            offer(record, records[other], distance, is_valid) is none
+          }
         }
       }
     }
-  }
 }
 
 // A call that fails has no outcomes, so `earlier` stands for those that it had by then.
@@ -262,17 +272,23 @@ pub spec fn is_nan_that_counts(
   records: [List<Value?>],
   groupings: [List<Size>],
   reuse_limit: ReuseLimit,
+  choices: [Choice],
   at: Int,
   donor: Int,
   distance: pure fn([Value?], [Value]) -> F64?,
   is_valid: pure fn([Value]) -> Bool,
 ) -> Bool {
-  if not (0 <= at < records.size and 0 <= donor < records.size) { return false }
+  if not (0 <= at < records.size and 0 <= donor < records.size) or has_choice(choices, at) {
+    return false
+  }
+
   record = records[at]
   has_gap(record) and is_nan_away(record, records[donor], distance) and any earlier: List<Outcome> {
     earlier.size == at
-      and are_served_in_turn(records, groupings, reuse_limit, earlier, distance, is_valid)
-      and is_considered(records, groupings, reuse_limit, earlier, record, donor, distance, is_valid)
+      and are_served_in_turn(records, groupings, reuse_limit, choices, earlier, distance, is_valid)
+      and is_considered(
+        records, groupings, reuse_limit, choices, earlier, record, donor, distance, is_valid,
+      )
   }
 }
 
@@ -301,7 +317,8 @@ pub spec fn have_fields(records: [List<Value?>], groupings: [List<Size>]) -> Boo
   }
 }
 
-// What the problem says is wrong with the input really is. A NaN distance is no fault of the input.
+// What the problem says is wrong with the input really is. A NaN distance is no fault of the input,
+// and a choice is judged by `is_first_bad_choice`.
 pub spec fn Problem.is_fault_in(
   self,
   records: [List<Value?>],
@@ -420,4 +437,128 @@ pub spec fn planned_count(plan: [Size?]) -> Int { plan.count(given => given is n
 
 pub spec fn filled_count(outcomes: [Outcome]) -> Int {
   outcomes.count(outcome => outcome is :filled(_))
+}
+
+pub spec fn has_choice(choices: [Choice], at: Int) -> Bool {
+  any choice in choices { choice.record == at }
+}
+
+pub spec fn Outcome.is_from(self, donor: Int) -> Bool {
+  self is :filled(filled) and filled.donor == donor
+}
+
+pub spec fn keeps_choices(plan: [Size?], choices: [Choice]) -> Bool {
+  every choice in choices {
+    choice.record < plan.size and plan[choice.record] == some(choice.donor)
+  }
+}
+
+pub spec fn times_chosen(choices: [Choice], donor: Int) -> Int {
+  choices.count(choice => choice.donor == donor)
+}
+
+// How often the donor is chosen for the records from `start` on.
+pub spec fn times_reserved(choices: [Choice], start: Int, donor: Int) -> Int {
+  choices.count(choice => choice.donor == donor and choice.record >= start)
+}
+
+// The donor's uses that are gone by a record's turn: to earlier records, or chosen for the rest.
+pub spec fn times_taken(earlier: [Outcome], choices: [Choice], donor: Int) -> Int {
+  times_used(earlier, donor) + times_reserved(choices, earlier.size, donor)
+}
+
+// The record has a gap and no earlier choice, and the donor would do and has a use left.
+pub spec fn Choice.can_be_followed(
+  self,
+  records: [List<Value?>],
+  groupings: [List<Size>],
+  reuse_limit: ReuseLimit,
+  earlier: [Choice],
+  distance: pure fn([Value?], [Value]) -> F64?,
+  is_valid: pure fn([Value]) -> Bool,
+) -> Bool {
+  opaque
+
+  @record < records.size
+    and has_gap(records[@record])
+    and not has_choice(earlier, @record)
+    and would_do(records, groupings, records[@record], @donor, distance, is_valid)
+    and reuse_limit.allows(@donor, times_chosen(earlier, @donor) + 1)
+}
+
+// The first `count` choices can all be followed.
+pub spec fn can_follow(
+  records: [List<Value?>],
+  groupings: [List<Size>],
+  reuse_limit: ReuseLimit,
+  choices: [Choice],
+  count: Int,
+  distance: pure fn([Value?], [Value]) -> F64?,
+  is_valid: pure fn([Value]) -> Bool,
+) -> Bool {
+  count <= choices.size and every i in 0..count {
+    choices[i].can_be_followed(records, groupings, reuse_limit, choices[..i], distance, is_valid)
+  }
+}
+
+pub spec fn Objection.is_true_of(
+  self,
+  records: [List<Value?>],
+  groupings: [List<Size>],
+  reuse_limit: ReuseLimit,
+  earlier: [Choice],
+  choice: Choice,
+  distance: pure fn([Value?], [Value]) -> F64?,
+  is_valid: pure fn([Value]) -> Bool,
+) -> Bool {
+  opaque
+
+  record = records.get(choice.record) else return self is :no_such_record
+  donor = records.get(choice.donor) else return self is :no_such_donor
+  match self {
+    :no_such_record | :no_such_donor => false
+    :no_gaps => not has_gap(record)
+    :already_chosen => has_choice(earlier, choice.record)
+    :donor_has_gaps => has_gap(donor)
+    :not_in_groups => not is_in_any_group(records, groupings, record, choice.donor)
+    :ruled_out => distance(record, values_in(donor)) is none
+    :nan_distance => is_nan_away(record, donor, distance)
+    :fails_check => not is_valid(as_filled(record, values_in(donor)))
+    :over_limit => not reuse_limit.allows(choice.donor, times_chosen(earlier, choice.donor) + 1)
+  }
+}
+
+// The problem names the first choice that can't be followed, and its objection is true.
+pub spec fn Problem.is_first_bad_choice(
+  self,
+  records: [List<Value?>],
+  groupings: [List<Size>],
+  reuse_limit: ReuseLimit,
+  choices: [Choice],
+  distance: pure fn([Value?], [Value]) -> F64?,
+  is_valid: pure fn([Value]) -> Bool,
+) -> Bool {
+  :bad_choice(record, donor, objection) = self else return false
+  any i in 0..choices.size {
+    choices[i].record == record
+      and choices[i].donor == donor
+      and can_follow(records, groupings, reuse_limit, choices, i, distance, is_valid)
+      and not choices[i].can_be_followed(
+        records,
+        groupings,
+        reuse_limit,
+        choices[..i],
+        distance,
+        is_valid,
+      )
+      and objection.is_true_of(
+        records,
+        groupings,
+        reuse_limit,
+        choices[..i],
+        choices[i],
+        distance,
+        is_valid,
+      )
+  }
 }

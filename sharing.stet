@@ -22,6 +22,9 @@ type Shares {
   claim every at in 0..@picks.size {
     if @picks[at] is some(pick) { @borrowers[pick.donor].has(at) }
   }
+  claim every at in 0..@picks.size {
+    if @is_chosen[at] { @picks[at] is not none }
+  }
   claim every donor in 0..@borrowers.size {
     every at in @borrowers[donor] { @picks[at] is some(pick) and pick.donor == donor }
   }
@@ -39,6 +42,7 @@ fn share_out(
   require records.all(record => record.size == pool.width)
   require chosen.size == records.size and pool.are_donors(chosen)
   proved require pool.holds(records) and are_sound(records)
+  proved require pool.are_sound_picks(records, chosen, distance, is_valid)
 
   spec groupings = (old pool).groupings()
   claim succeeds or fails :nan_distance(_, _)
@@ -49,13 +53,23 @@ fn share_out(
   }
 
   claim if succeeds {
-    every donor in 0..records.size { times_used(result, donor) <= (old uses_left)[donor] }
+    every at in 0..records.size {
+      if (old chosen)[at] is some(pick) { result[at].is_from(pick.donor) }
+    }
+  }
+
+  claim if succeeds {
+    every donor in 0..records.size {
+      times_used(result, donor) <= times_picked(old chosen, donor) + (old uses_left)[donor]
+    }
   }
 
   claim if succeeds {
     every at in 0..records.size {
       every donor in 0..records.size {
-        if times_used(result, donor) < (old uses_left)[donor] {
+        if (old chosen)[at] is none
+            and times_used(result, donor)
+              < times_picked(old chosen, donor) + (old uses_left)[donor] {
           is_no_nearer(records, groupings, at, donor, result[at], distance, is_valid)
         }
       }
@@ -65,14 +79,16 @@ fn share_out(
   claim if succeeds {
     every other: List<Size?> {
       if would_all_do(records, groupings, other, distance, is_valid)
-          and is_within(other, old uses_left) {
+          and is_within(other, old chosen, old uses_left) {
         planned_count(other) <= filled_count(result)
       }
     }
   }
 
   claim if fails :nan_distance(at, donor) {
-    is_nan_in_group(records, groupings, at, donor, distance) and (old uses_left)[donor] > 0
+    is_nan_in_group(records, groupings, at, donor, distance)
+      and (old uses_left)[donor] > 0
+      and (old chosen)[at] is none
   }
 
   is_chosen = chosen.map(held => held is not none)
@@ -83,7 +99,7 @@ fn share_out(
   is_dead = shares.fill_stranded(edit rng, distance, is_valid)
   prove every other: List<Size?> {
     if would_all_do(records, groupings, other, distance, is_valid)
-        and is_within(other, old uses_left) {
+        and is_within(other, old chosen, old uses_left) {
       planned_count(other) <= picked_count(shares.picks)
     }
   } by {
@@ -96,6 +112,13 @@ fn share_out(
 fn borrowers_of(picks: [Pick?]) -> List<List<Size>> {
   require picks.all(held => if held is some(pick) { pick.donor < picks.size } else { true })
   claim result.size == picks.size and result.all(filled => filled.all(at => at < picks.size))
+  claim every at in 0..picks.size {
+    if picks[at] is some(pick) { result[pick.donor].has(at) }
+  }
+
+  claim every donor in 0..picks.size {
+    every at in result[donor] { picks[at] is some(pick) and pick.donor == donor }
+  }
 
   var borrowers = picks.map(_ => List<Size>())
   for at, held in picks {
@@ -116,7 +139,9 @@ fn Shares.take_turns(
   claim @is_fair(distance, is_valid) and @follows(old self)
   claim succeeds or fails :nan_distance(_, _)
   claim if fails :nan_distance(seeker, donor) {
-    is_nan_in_group(@records, @pool.groupings(), seeker, donor, distance) and @uses_left[donor] > 0
+    is_nan_in_group(@records, @pool.groupings(), seeker, donor, distance)
+      and @uses_left[donor] > 0
+      and not @is_chosen[seeker]
   }
 
   for level in 0..@pool.levels.size {
@@ -151,7 +176,9 @@ fn Shares.take_turn(
   }
 
   claim if fails :nan_distance(seeker, donor) {
-    is_nan_in_group(@records, @pool.groupings(), seeker, donor, distance) and @uses_left[donor] > 0
+    is_nan_in_group(@records, @pool.groupings(), seeker, donor, distance)
+      and @uses_left[donor] > 0
+      and not @is_chosen[seeker]
   }
 
   proof lists_the_offers(@pool, @records, at, level, distance, is_valid)

@@ -7,15 +7,20 @@ spec fn times_picked(picks: [Pick?], donor: Int) -> Int {
 }
 
 // Each donor's uses, spent and left, add up to what they did before, and none has more left.
+// No chosen record has moved.
 spec fn Shares.follows(self, before: Shares) -> Bool {
-  @picks.size == before.picks.size and every donor in 0..@picks.size {
-    @uses_left[donor] <= before.uses_left[donor]
-      and @uses_left[donor] + times_picked(@picks, donor)
-        == before.uses_left[donor] + times_picked(before.picks, donor)
-  }
+  @picks.size == before.picks.size
+    and (every at in 0..@picks.size {
+      if @is_chosen[at] { identical(@picks[at], before.picks[at]) }
+    })
+    and every donor in 0..@picks.size {
+      @uses_left[donor] <= before.uses_left[donor]
+        and @uses_left[donor] + times_picked(@picks, donor)
+          == before.uses_left[donor] + times_picked(before.picks, donor)
+    }
 }
 
-// The donor would do at the pick's level and no earlier, and no better one has a use left.
+// The pick is sound, and no better donor has a use left.
 spec fn Pool.is_fair_pick(
   self,
   records: [List<Value?>],
@@ -25,20 +30,15 @@ spec fn Pool.is_fair_pick(
   distance: pure fn([Value?], [Value]) -> F64?,
   is_valid: pure fn([Value]) -> Bool,
 ) -> Bool {
-  offer_at(records, @groupings(), at, pick.level, pick.donor, distance, is_valid)
-      == some(pick.distance)
-    and (every level in 0..pick.level {
-      offer_at(records, @groupings(), at, level, pick.donor, distance, is_valid) is none
-    })
-    and every level in 0..@levels.size {
-      every donor in 0..uses_left.size {
-        if uses_left[donor] > 0
-            and offer_at(records, @groupings(), at, level, donor, distance, is_valid)
-              is some(offered) {
-          pick.level < level or (pick.level == level and pick.distance <= offered)
-        }
+  @is_sound_pick(records, at, pick, distance, is_valid) and every level in 0..@levels.size {
+    every donor in 0..uses_left.size {
+      if uses_left[donor] > 0
+          and offer_at(records, @groupings(), at, level, donor, distance, is_valid)
+            is some(offered) {
+        pick.level < level or (pick.level == level and pick.distance <= offered)
       }
     }
+  }
 }
 
 spec fn Shares.is_fair(
@@ -48,7 +48,11 @@ spec fn Shares.is_fair(
 ) -> Bool {
   every at in 0..@picks.size {
     if @picks[at] is some(pick) {
-      @pool.is_fair_pick(@records, @uses_left, at, pick, distance, is_valid)
+      if @is_chosen[at] {
+        @pool.is_sound_pick(@records, at, pick, distance, is_valid)
+      } else {
+        @pool.is_fair_pick(@records, @uses_left, at, pick, distance, is_valid)
+      }
     }
   }
 }
@@ -105,8 +109,8 @@ spec fn Pool.is_enclosed(
   }
 }
 
-// The reached donors are used up. No other would do for a record that they fill, or for one of the
-// first `count` records that's unfilled.
+// The reached donors are used up. No other would do for a record that they fill and that may move,
+// or for one of the first `count` records that's unfilled.
 spec fn Shares.is_dead_end(
   self,
   is_reached: [Bool],
@@ -119,7 +123,12 @@ spec fn Shares.is_dead_end(
       if is_reached[donor] { @uses_left[donor] == 0 }
     })
     and every at in 0..@picks.size {
-      if (if @picks[at] is some(pick) { is_reached.get(pick.donor) == true } else { at < count }) {
+      if not @is_chosen[at]
+          and (if @picks[at] is some(pick) {
+            is_reached.get(pick.donor) == true
+          } else {
+            at < count
+          }) {
         @pool.is_enclosed(@records, is_reached, at, distance, is_valid)
       }
     }
@@ -161,6 +170,8 @@ spec fn Search.marks_its_moves(self) -> Bool {
     }
 }
 
+spec fn Shares.may_move(self, at: Size) -> Bool { at < @is_chosen.size and not @is_chosen[at] }
+
 spec fn Search.is_sound(
   self,
   shares: Shares,
@@ -171,6 +182,7 @@ spec fn Search.is_sound(
     and @stranded < shares.records.size
     and has_gap(shares.records[@stranded])
     and @is_tree(shares.picks)
+    and (every move in @moves { shares.may_move(move.mover) })
     and @marks_its_moves()
     and (every donor in 0..@is_reached.size {
       if @is_reached[donor] { shares.uses_left[donor] == 0 }
@@ -212,7 +224,8 @@ spec fn Search.adds_only(
   }
 }
 
-// It has tried to move the stranded record, and all that hold the first `count` moves' donors.
+// It has tried to move the stranded record, and all that may move and hold the first `count` moves'
+// donors.
 spec fn Search.has_tried(
   self,
   shares: Shares,
@@ -224,7 +237,9 @@ spec fn Search.has_tried(
     and count <= @moves.size
     and every i in 0..count {
       every at in 0..shares.picks.size {
-        if shares.picks[at] is some(held) and held.donor == @moves[i].pick.donor {
+        if shares.picks[at] is some(held)
+            and held.donor == @moves[i].pick.donor
+            and not shares.is_chosen[at] {
           shares.pool.is_enclosed(shares.records, @is_reached, at, distance, is_valid)
         }
       }
@@ -351,7 +366,7 @@ spec fn Outcome.shows(self, held: Pick?) -> Bool {
     and identical(filled.distance, pick.distance)
 }
 
-// What `fill` claims of each outcome by itself.
+// What `fill` claims of each outcome by itself, with sharing.
 spec fn is_sound_outcome(
   records: [List<Value?>],
   groupings: [List<Size>],
@@ -360,13 +375,6 @@ spec fn is_sound_outcome(
   distance: pure fn([Value?], [Value]) -> F64?,
   is_valid: pure fn([Value]) -> Bool,
 ) -> Bool {
-  is_faithful(records, record, outcome)
-    and is_as_reported(records, groupings, record, outcome, distance, is_valid)
+  is_true_outcome(records, groupings, record, outcome, distance, is_valid)
     and is_at_first_level(records, groupings, record, outcome)
-    and match outcome {
-      :complete(_) => true
-      :filled(filled) => is_valid(filled.values)
-      :unfilled(unfilled) =>
-        unfilled.reason.is_true_of(records, groupings, record, distance, is_valid)
-    }
 }
