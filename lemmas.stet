@@ -224,19 +224,7 @@ proof fn counts_reserved(picks: [Pick?], choices: [Choice], start: Int, donor: I
   claim times_reserved(choices, start, donor) == times_picked(picks[start..], donor)
   decreases picks.size - start
 
-  if start < picks.size {
-    counts_reserved(picks, choices, start + 1, donor)
-    reserves_once(choices, start, donor)
-  }
-}
-
-proof fn reserves_once(choices: [Choice], at: Int, donor: Int) {
-  require have_distinct_records(choices)
-  claim times_reserved(choices, at, donor)
-    == times_reserved(choices, at + 1, donor)
-      + Int(any choice in choices { choice.record == at and choice.donor == donor })
-
-  if choices.size > 0 { reserves_once(choices[..choices.size - 1], at, donor) }
+  if start < picks.size { counts_reserved(picks, choices, start + 1, donor) }
 }
 
 // What `fill` claims of each outcome by itself.
