@@ -1,7 +1,7 @@
 # hotdeck
 A Stet package that fills a record's missing fields with values from a similar complete record, its *donor*, so that every filled value is one that really occurs. Statisticians call this nearest-neighbor hot-deck imputation.
 
-You give it records, a distance, a validity check, groupings and a reuse limit. It takes the nearest donor in the record's group that gives a valid record, and widens the group in your order when none will do. Every borrowed value is marked. Donors go first come, first served, unless you ask it to [share them out](#sharing-the-donors-out).
+You give it records, a distance, a validity check, groupings and a reuse limit. It takes the nearest donor in the record's group that gives a valid record, and widens the group in your order when none will do. Every borrowed value is marked. Donors go first come, first served, unless you ask it to [share them out](#sharing-the-donors-out), and you can [choose a record's donor by hand](#choosing-a-donor-by-hand).
 
 ## Using it
 Add it to your project with `stet add DIR stats/hotdeck`, where DIR is this folder.
@@ -67,6 +67,7 @@ demo/main.stet does the same for a survey in CSV. To try it: `stet build demo/ma
 | `groupings` | The lists of fields that a donor must share with the record, in the order to try them. `[]` among them means any donor, and the default is `[[]]`. A grouping is passed over if the record lacks one of its fields. |
 | `reuse_limit` | How many records a donor may fill in this call: `:unlimited`, which is the default, `:at_most(n)`, or `:per_record(limits)` with a limit for each record. |
 | `sharing` | How the donors are given out: `:first_come`, which is the default, or `:fair(seed)` with any whole number as the seed. |
+| `choices` | The donors that you name yourself, each as `Choice { record, donor }`. By default there are none. |
 
 There's one outcome for each record, in the same order.
 
@@ -76,7 +77,7 @@ There's one outcome for each record, in the same order.
 | `:filled` | The `values`, `is_borrowed` for each of them, the `donor`'s position, its `distance`, and the `level`, which is the position of the grouping that gave it. |
 | `:unfilled` | The `values` as they were given, and a `reason`: `:no_donors` in its groups, `:all_rejected` by the distance or the check, or `:used_up`. |
 
-`fill` fails with a `Problem` if the records differ in size, a value is NaN, there are no groupings, a grouping names a field that isn't there, or a list of limits has the wrong size. It also fails if the distance is NaN to a donor that has uses left, in the group that's searched at a record's turn. A NaN distance to a used-up donor counts as a rejection.
+`fill` fails with a `Problem` if the records differ in size, a value is NaN, there are no groupings, a grouping names a field that isn't there, or a list of limits has the wrong size. After those, it fails for a choice that can't be followed. It also fails if the distance is NaN to a donor that has uses left, in the group that's searched at a record's turn. A NaN distance to a used-up donor counts as a rejection.
 
 - **Order matters.** By default, records are served in the order given, so put those that matter most first when donors are scarce. Of equally near donors the earliest wins, so use sharing if the records' order could bias that.
 - **Complete records aren't checked.** To bar donors that fail your check, have the distance return none for them.
@@ -113,25 +114,52 @@ Here half of the records have a gap, the limit is 1, and a donor is at most five
 
 **With scarce donors, don't share large data in a wide group, even as the last grouping.** The search for each chain may measure every filled record against every donor in its groups. With `[]` after the groups of 1,000, one survey of 100,000 still took a second, but another hadn't finished after 15 minutes.
 
+## Choosing a donor by hand
+If you know a better donor for a record than the nearest, name the two by their positions. This works with sharing and without. Add a line to the first example:
+```diff
+     reuse_limit: :at_most(1),
++    choices: [hotdeck.Choice { record: 3, donor: 1 }],
+```
+
+Record 3 now takes its income from record 1, though record 0 is nearer and in its own town. That's record 1's only use, so record 2 goes unfilled, and record 4 gets record 0.
+
+- **A chosen record's outcome has the usual form.** Its `distance` is the one to that donor, and its `level` is the first grouping that they share.
+- **Choices come first,** wherever their records stand. Each counts against its donor's limit, and as a record that it fills when ties are spread. The other records are then filled as usual, and sharing never moves a chosen one.
+- **A choice doesn't override your groups, distance, check or limits.** If one can't be followed, `fill` fails with `:bad_choice(record, donor, objection)`, which prints as "record 2 can't be filled from donor 1: the distance rules the donor out". The first such choice in your list is reported, with the first of these objections that applies.
+
+| Objection | What's wrong |
+|-|-|
+| `:no_such_record`, `:no_such_donor` | That position doesn't exist. |
+| `:no_gaps` | The record has nothing to fill. |
+| `:already_chosen` | An earlier choice names the same record. |
+| `:donor_has_gaps` | The donor wasn't complete as it was given. |
+| `:not_in_groups` | The donor is in none of the record's groups. |
+| `:ruled_out`, `:nan_distance` | The distance between them is none, or NaN. |
+| `:fails_check` | The filled record wouldn't pass your check. |
+| `:over_limit` | The donor's limit is 0, or earlier choices have used it up. |
+
+A choice needs no search. Half a million of them, among a million records in one group, took 0.3 seconds.
+
 ## What's proved
 Whenever `fill` returns outcomes, with sharing or without:
 - No record is lost or moved, and no observed value changes.
 - All of a record's gaps are filled from one donor, and exactly those values are marked.
 - A donor was complete as it was given, so a filled record never becomes one.
 - Every filled record passes the check. The search runs your check on each before it accepts it.
-- No donor exceeds its limit.
+- No donor exceeds its limit, counting your choices.
+- A record whose donor you chose is filled from that donor. Its distance is the one to that donor, and its level is the first grouping that they share.
 - An unfilled record's reason is true. With `:no_donors`, none of its groups has a complete record. With `:all_rejected`, they have some, but none would do whatever the limits. With `:used_up`, at least one would do, and each that would has reached its limit.
 
 Without sharing:
-- A record's donor comes from the first grouping that has one that will do, and is the nearest there, leaving out those that earlier records used up. A tie goes to the earliest donor. A record stays unfilled only if no grouping has one.
+- Unless you chose it, a record's donor comes from the first grouping that has one that will do, and is the nearest there, leaving out those that your choices and earlier records used up. A tie goes to the earliest donor. A record stays unfilled only if no grouping has one.
 - With the default groupings and limit, any donor may fill any number of records.
 
 With sharing:
-- No other way of giving out the donors, within your groups, distance, check and limits, fills more records.
-- No record ends with a donor, or with none, when a better one would do and has a use left. Better means from an earlier grouping, or nearer in the same.
+- No other way of giving out the donors, within your choices, groups, distance, check and limits, fills more records.
+- No record ends with a donor, or with none, when a better one would do and has a use left, unless you chose its donor. Better means from an earlier grouping, or nearer in the same.
 - A filled record's distance is the one to its donor, and its level is the first grouping that they share.
 
-It's also proved to refuse the malformed records, groupings and limits listed above, with a `Problem` that's true of them. On any other input, it fails only for a NaN distance from a record to a donor in one of its groups, and it names them. So without a NaN distance it returns outcomes. Without sharing, it's proved to fail exactly when such a donor has uses left, in a group that the search reaches.
+It's also proved to refuse the malformed records, groupings and limits listed above, with a `Problem` that's true of them. Next, it refuses the first choice that can't be followed, and names its record, its donor and an objection that's true. On any other input, it fails only for a NaN distance from a record with no choice to a donor in one of its groups, and it names them. So without a NaN distance it returns outcomes. Without sharing, it's proved to fail exactly when such a donor has uses left, in a group that the search reaches.
 
 `fill` never panics, unless your distance or check does, or memory runs out. None of its indexes needs a check at run time, and a program that says `must not panic` can call it. It's proved to end, too.
 
@@ -141,12 +169,14 @@ That `fill` doesn't panic is proved for any distance and check. The rest is prov
 A claim of your own can rely on them, and they're then proved again for your distance and check. For that, write those so that they can't panic, with `record.get(age)` where the example has `record[age]`.
 
 ## What's only tested
-- With sharing: the order of the turns, that a tie goes to the donor that fills the fewest, that a chain is the shortest and which one is chosen, that a filled record stays filled, and exactly when a NaN fails the call. These are compared with a slow model on random tables, and have examples.
+- With sharing: the order of the turns, that a tie goes to the donor that fills the fewest (chosen records included), that a chain is the shortest and which one is chosen, that a filled record stays filled, and exactly when a NaN fails the call. These are compared with a slow model on random tables, and have examples.
 - That the draw is fair and that a seed repeats it, over 3,000 seeds and 3,000 towns.
-- How a `Reason` or a `Problem` is worded, by examples.
+- That an empty list of choices changes no answer, by an example. It's the default, so every test without choices passes it too.
+- Which objection is given when several are true of a choice, by comparison with a slow model.
+- How a `Reason`, an `Objection` or a `Problem` is worded, by examples.
 - That printing a `Value` loses no text and no digits, on generated values. -0 prints as 0.
 - That the first NaN distance is the one reported when several count, by comparison with a slow model on random tables.
 - That a new project can add the package with no warning of a panic, and rely on a claim of `fill`'s (test/importer.sh).
-- That the example above prints what it shows, with sharing too, and fills any pattern of gaps (test/readme.sh).
+- That the example above prints what it shows, with sharing too, does what's said above with a choice, and fills any pattern of gaps (test/readme.sh).
 
-The times above were measured by hand, with test/large.stet and test/large_shared.stet. If the input is malformed in several ways, nothing checks which of them is reported.
+The times above were measured by hand, with test/large.stet, test/large_shared.stet and test/large_chosen.stet. If the input is malformed in several ways, nothing checks which of them is reported.

@@ -16,11 +16,26 @@ block stet > src/main.stet
 stet run > "$scratch/printed"
 block text | diff - "$scratch/printed"
 
+# Writes the example with the README's added line for the given argument.
+add_line() {
+  block diff | sed -n "/^+ *$1:/s/^+//p" > "$scratch/added"
+  block stet | sed "/reuse_limit:/r $scratch/added" > src/main.stet
+  grep -q "$1:" src/main.stet
+}
+
 # With the line that turns sharing on, these records get the same donors.
-block diff | sed -n 's/^+//p' > "$scratch/added"
-block stet | sed "/reuse_limit:/r $scratch/added" > src/main.stet
-grep -q 'sharing:' src/main.stet
+add_line sharing
 stet run | diff - "$scratch/printed"
+
+add_line choices
+stet run > "$scratch/chosen"
+diff - "$scratch/chosen" <<'TEXT'
+[Ashby, 17, 6000]
+[Elmton, 9, 0]
+not filled: every donor that would do has reached its reuse limit
+[Ashby, 19, 0] borrowed [false, false, true] from record 1
+[Ashby, 20, 6000] borrowed [false, false, true] from record 0
+TEXT
 
 cat > src/main.tests <<'STET'
 import stats/hotdeck { Value }
