@@ -141,41 +141,46 @@ Record 3 now takes its income from record 1, though record 0 is nearer and in it
 A choice needs no search. Half a million of them, among a million records in one group, took 0.3 seconds.
 
 ## What's proved
+Below, a donor *would do* for a record if it's in one of the record's groups, their distance is neither none nor NaN, and the filled record would pass your check.
+
 Whenever `fill` returns outcomes, with sharing or without:
-- No record is lost or moved, and no observed value changes.
+- No record is lost or reordered, and no observed value changes.
 - All of a record's gaps are filled from one donor, and exactly those values are marked.
 - A donor was complete as it was given, so a filled record never becomes one.
-- Every filled record passes the check. The search runs your check on each before it accepts it.
+- Every filled record passes your check. Complete records aren't checked, even those that lend.
 - No donor exceeds its limit, counting your choices.
-- A record whose donor you chose is filled from that donor. Its distance is the one to that donor, and its level is the first grouping that they share.
-- An unfilled record's reason is true. With `:no_donors`, none of its groups has a complete record. With `:all_rejected`, they have some, but none would do whatever the limits. With `:used_up`, at least one would do, and each that would has reached its limit.
+- A record whose donor you chose is filled from that donor.
+- A filled record's distance is the one to its donor, and its level is the first grouping that they share.
+- An unfilled record's reason is true. With `:no_donors`, none of its groups has a complete record. With `:all_rejected`, they have some, but none would do. With `:used_up`, at least one would do, and each that would has reached its limit.
 
 Without sharing:
-- Unless you chose it, a record's donor comes from the first grouping that has one that will do, and is the nearest there, leaving out those that your choices and earlier records used up. A tie goes to the earliest donor. A record stays unfilled only if no grouping has one.
+- Unless you chose its donor, a record gets the nearest that would do and has a use left at its turn, from the first grouping that has one. A tie goes to the earliest donor. The record stays unfilled only if no grouping has one.
 - With the default groupings and limit, any donor may fill any number of records.
 
 With sharing:
-- No other way of giving out the donors, within your choices, groups, distance, check and limits, fills more records.
-- No record ends with a donor, or with none, when a better one would do and has a use left, unless you chose its donor. Better means from an earlier grouping, or nearer in the same.
-- A filled record's distance is the one to its donor, and its level is the first grouping that they share.
+- No other way of giving out the donors that would do, within your choices and limits, fills more records.
+- Unless you chose a record's donor, each better one that would do has reached its limit. Better means from an earlier grouping, or nearer in the same. Which record gets a donor that several want is only tested, and so is how ties are spread.
 
-It's also proved to refuse the malformed records, groupings and limits listed above, with a `Problem` that's true of them. Next, it refuses the first choice that can't be followed, and names its record, its donor and an objection that's true. On any other input, it fails only for a NaN distance from a record with no choice to a donor in one of its groups, and it names them. So without a NaN distance it returns outcomes. Without sharing, it's proved to fail exactly when such a donor has uses left, in a group that the search reaches.
+`fill` fails in just three ways:
+1. It refuses the malformed records, groupings and limits listed above, with a `Problem` that's true of them.
+2. If those are well formed, it refuses the first choice that can't be followed, and names its record, its donor and an objection that's true.
+3. It can fail for a NaN distance from a record with no choice to a donor in one of its groups, and it names the two. That happens exactly when the donor has a use left, in a group that's searched at the record's turn. With sharing, exactly when it happens is only tested.
 
-`fill` never panics, unless your distance or check does, or memory runs out. None of its indexes needs a check at run time, and a program that says `must not panic` can call it. It's proved to end, too.
+`fill` never panics, unless your distance or check does, or memory runs out, so a program that says `must not panic` can call it. It ends if your distance and check do, but nothing is proved about how long it takes.
 
 ### Where the proofs stop
-That `fill` doesn't panic is proved for any distance and check. The rest is proved for the demo's, and for any that can be written as a table of answers (proved.stet). That leaves out functions that panic or never end. The claims are on `fill`, in terms that rules.stet defines.
+That `fill` doesn't panic is proved for any distance and check. The rest takes it that yours always return an answer: it's proved for a distance and a check that look their answers up in tables, whatever the tables hold (proved.stet). The claims are on `fill`, in terms that rules.stet defines.
 
-A claim of your own can rely on them, and they're then proved again for your distance and check. For that, write those so that they can't panic, with `record.get(age)` where the example has `record[age]`.
+A claim of your own can rely on `fill`'s, which are then proved again for your distance and check. For that, write the two so that they can't panic, with `record.get(age)` where the example has `record[age]`.
 
 ## What's only tested
-- With sharing: the order of the turns, that a tie goes to the donor that fills the fewest (chosen records included), that a chain is the shortest and which one is chosen, that a filled record stays filled, and exactly when a NaN fails the call. These are compared with a slow model on random tables, and have examples.
+- With sharing: the order of the turns, that each takes the nearest donor that's left, that a tie goes to the donor that fills the fewest (chosen records included), that a chain is the shortest and which one is chosen, that a filled record stays filled, and exactly when a NaN fails the call. These are compared with a slow model on random tables, and have examples.
 - That the draw is fair and that a seed repeats it, over 3,000 seeds and 3,000 towns.
 - That an empty list of choices changes no answer, by an example. It's the default, so every test without choices passes it too.
 - Which objection is given when several are true of a choice, by comparison with a slow model.
 - How a `Reason`, an `Objection` or a `Problem` is worded, by examples.
 - That printing a `Value` loses no text and no digits, on generated values. -0 prints as 0.
-- That the first NaN distance is the one reported when several count, by comparison with a slow model on random tables.
+- That the first NaN distance is the one reported when several would fail the call, by comparison with a slow model on random tables.
 - That a new project can add the package with no warning of a panic, and rely on a claim of `fill`'s (test/importer.sh).
 - That the example above prints what it shows, with sharing too, does what's said above with a choice, and fills any pattern of gaps (test/readme.sh).
 
