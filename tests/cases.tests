@@ -1,6 +1,6 @@
 // Random inputs, for comparing `fill` with its models.
 
-import hotdeck { Choice, Outcome, Problem, ReuseLimit, Value }
+import hotdeck { Choice, Outcome, Problem, ReuseLimit, Value, fill }
 import random
 
 pub data Case {
@@ -105,6 +105,18 @@ pub fn Case.allows(self, donor: Size, times: Int) -> Bool {
     :at_most(limit) => times <= limit
     :per_record(limits) => times <= limits[donor]
   }
+}
+
+pub fn Case.shared_out(self) -> List<Outcome> {
+  fill(
+    @records,
+    (a, b) => @distance(a, b),
+    record => @is_valid(record),
+    @groupings,
+    @limit,
+    :fair(@salt),
+    @choices,
+  )
 }
 
 pub fn ending_of(run: fn() -> List<Outcome> fails Problem) -> Ending {

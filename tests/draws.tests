@@ -1,6 +1,9 @@
 // With sharing, what a draw depends on.
 
-import hotdeck { Choice, Outcome, ReuseLimit, fill }
+import hotdeck { Choice, Outcome, ReuseLimit, Value, fill }
+import random
+import ./cases { Case, random_case, scarce_case }
+import ./choices_model { with_choices }
 import ./helpers { anything, records, town_then_anywhere, within_five_years }
 
 fn share_after(choices: [Choice], text: Str, seed: Int, limit: ReuseLimit) -> List<Outcome> {
@@ -26,4 +29,64 @@ test "a record draws the same donor when another drops out of the tie" {
     choice = Choice { record: 4, donor: filled.donor }
     expect share_after([choice], given, seed, :at_most(1)) == unchosen
   }
+}
+
+test "a town's outcomes don't depend on the choices in other towns" (seed: u64) {
+  for given in [random_case(seed), scarce_case(seed)] {
+    case = with_choices(Case { ..given, groupings: [[0]] })
+    outcomes = case.shared_out()
+    towns = case.records.map(record => record[0])
+    for at, town in towns {
+      if towns[..at].has(town) { continue }
+      choices = case.choices.filter(choice => towns[choice.record] == town)
+      for other, outcome in Case { ..case, choices }.shared_out() {
+        if towns[other] == town { expect outcome == outcomes[other] }
+      }
+    }
+  }
+}
+
+// The records at even positions are donors, and each record's first field is its position.
+const numbered: List<List<Value?>> = List.filled_by(24, at => {
+  [some(:number(F64(at))), if at % 2 == 0 { some(:text("lent")) } else { none }]
+})
+
+// Each pair is a record and a donor that will do for it. They're all equally near.
+fn draw_among(pairs: [(Int, Int)], seed: Int) -> List<Size?> {
+  outcomes = fill(numbered, (a, b) => listed(pairs, a, b), anything, sharing: :fair(seed))
+  outcomes.map(outcome => if outcome is :filled(filled) { some(filled.donor) } else { none })
+}
+
+fn listed(pairs: [(Int, Int)], record: [Value?], donor: [Value]) -> F64? {
+  pair = (record[0], donor[0])
+  if pairs.any(((a, b)) => pair == (some(:number(F64(a))), :number(F64(b)))) { 0 } else { none }
+}
+
+test "a draw holds whatever the other records do, and whichever losers drop out" (seed: Int) {
+  var rng = random.new(seed)
+  all_donors = List.filled_by(12, i => 2 * i)
+  watched = 1 + 2 * rng.below(12)
+  tied = rng.sample(all_donors, 1 + rng.below(8))
+  winner = draw_among(tied.map(donor => (watched, donor)), seed)[watched] else panic("it has a tie")
+
+  kept = tied.filter(donor => donor == winner or rng.chance(0.5))
+  var pairs = kept.map(donor => (watched, donor))
+  for other in 1..24 by 2 {
+    for donor in all_donors {
+      if other != watched and not kept.has(donor) and rng.chance(0.5) { pairs.push((other, donor)) }
+    }
+  }
+
+  expect draw_among(pairs, seed)[watched] == some(winner)
+}
+
+test "two records draw independently among the same donors" {
+  var tally = Map<(Size?, Size?), Int>()
+  for seed in 1..=900 {
+    first = draw_among([(1, 0), (1, 2), (1, 4)], seed)[1]
+    second = draw_among([(3, 0), (3, 2), (3, 4)], seed)[3]
+    tally.increment((first, second))
+  }
+
+  expect tally.size == 9 and tally.all((_, times) => 65 <= times <= 135)
 }

@@ -149,18 +149,6 @@ fn Case.modeled(self) -> List<Outcome> {
   List.filled_by(@records.size, at => model.outcome(at))
 }
 
-fn Case.shared_out(self) -> List<Outcome> {
-  fill(
-    @records,
-    (a, b) => @distance(a, b),
-    record => @is_valid(record),
-    @groupings,
-    @limit,
-    :fair(@salt),
-    @choices,
-  )
-}
-
 test "sharing agrees with the model" (seed: u64) {
   for case in [random_case(seed), scarce_case(seed)] { expect case.shared_out() == case.modeled() }
 }
