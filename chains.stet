@@ -17,7 +17,6 @@ type Search {
 // Returns the donors that no chain can free, which are the proof that no more can be filled.
 fn Shares.fill_stranded(
   edit self,
-  edit rng: random.Rng,
   distance: pure fn([Value?], [Value]) -> F64?,
   is_valid: pure fn([Value]) -> Bool,
 ) -> ProofOnly<List<Bool>> {
@@ -32,7 +31,7 @@ fn Shares.fill_stranded(
     invariant @is_dead_end(is_reached, at, distance, is_valid)
 
     if @is_unfilled(at) {
-      is_reached = @fill_by_chain(at, is_reached, edit rng, distance, is_valid)
+      is_reached = @fill_by_chain(at, is_reached, distance, is_valid)
     }
   }
 
@@ -45,7 +44,6 @@ fn Shares.fill_by_chain(
   edit self,
   stranded: Size,
   take is_reached: List<Bool>,
-  edit rng: random.Rng,
   distance: pure fn([Value?], [Value]) -> F64?,
   is_valid: pure fn([Value]) -> Bool,
 ) -> List<Bool> {
@@ -57,7 +55,7 @@ fn Shares.fill_by_chain(
   claim @is_dead_end(result, stranded + 1, distance, is_valid)
 
   var search = Search { stranded, is_dead: proof_only(is_reached), is_reached }
-  if @find_chain(edit search, edit rng, distance, is_valid) is some(last) {
+  if @find_chain(edit search, distance, is_valid) is some(last) {
     @make_moves(search, last)
     search.unmark()
   }
@@ -124,7 +122,6 @@ fn Move.is_in_range(self, pool: Pool, move_count: Size) -> Bool {
 fn Shares.find_chain(
   self,
   edit search: Search,
-  edit rng: random.Rng,
   distance: pure fn([Value?], [Value]) -> F64?,
   is_valid: pure fn([Value]) -> Bool,
 ) -> Move? {
@@ -146,7 +143,7 @@ fn Shares.find_chain(
     search.has_tried(self, search.moves.size, distance, is_valid)
   }
 
-  if @try_to_move(search.stranded, none, edit search, edit rng, distance, is_valid) is some(last) {
+  if @try_to_move(search.stranded, none, edit search, distance, is_valid) is some(last) {
     return last
   }
 
@@ -156,7 +153,7 @@ fn Shares.find_chain(
     invariant search.has_tried(self, next, distance, is_valid)
     decreases search.most_moves() - next
 
-    if @try_to_free(next, edit search, edit rng, distance, is_valid) is some(last) { return last }
+    if @try_to_free(next, edit search, distance, is_valid) is some(last) { return last }
     next += 1
   }
 
@@ -169,7 +166,6 @@ fn Shares.try_to_free(
   self,
   position: Size,
   edit search: Search,
-  edit rng: random.Rng,
   distance: pure fn([Value?], [Value]) -> F64?,
   is_valid: pure fn([Value]) -> Bool,
 ) -> Move? {
@@ -202,7 +198,7 @@ fn Shares.try_to_free(
     }
 
     if @is_chosen[borrower] { continue }
-    if @try_to_move(borrower, position, edit search, edit rng, distance, is_valid) is some(last) {
+    if @try_to_move(borrower, position, edit search, distance, is_valid) is some(last) {
       return last
     }
   }
@@ -217,7 +213,6 @@ fn Shares.try_to_move(
   mover: Size,
   previous: Size?,
   edit search: Search,
-  edit rng: random.Rng,
   distance: pure fn([Value?], [Value]) -> F64?,
   is_valid: pure fn([Value]) -> Bool,
 ) -> Move? {
@@ -255,7 +250,7 @@ fn Shares.try_to_move(
 
     offers = @offers(mover, level, search.is_reached, distance, is_valid)
     left = offers.filter(offered => @uses_left[offered.donor] > 0)
-    best = @fairest(@records[mover], left, edit rng, is_valid)
+    best = @fairest(mover, left, is_valid)
     proof nearest_is_fair(self, best, left, mover, level, distance, is_valid)
     if best is some(chosen) {
       pick = Pick { donor: chosen.donor, level, distance: chosen.distance }

@@ -7,6 +7,7 @@ part of hotdeck
 type Shares {
   records: [List<Value?>],
   pool: Pool,
+  seed: Int,
   picks: List<Pick?>,
   is_chosen: List<Bool>,  // Whether the caller chose the record's donor, so that it can't be moved.
   uses_left: List<Size>,
@@ -93,10 +94,9 @@ fn share_out(
 
   is_chosen = chosen.map(held => held is not none)
   borrowers = borrowers_of(chosen)
-  var shares = Shares { records, pool, picks: chosen, is_chosen, uses_left, borrowers }
-  var rng = random.new(seed)
-  shares.take_turns(edit rng, distance, is_valid)
-  is_dead = shares.fill_stranded(edit rng, distance, is_valid)
+  var shares = Shares { records, pool, seed, picks: chosen, is_chosen, uses_left, borrowers }
+  shares.take_turns(distance, is_valid)
+  is_dead = shares.fill_stranded(distance, is_valid)
   prove every other: List<Size?> {
     if would_all_do(records, groupings, other, distance, is_valid)
         and is_within(other, old chosen, old uses_left) {
@@ -131,7 +131,6 @@ fn borrowers_of(picks: [Pick?]) -> List<List<Size>> {
 // Every record that's still unfilled has a turn at one grouping, before any tries the next.
 fn Shares.take_turns(
   edit self,
-  edit rng: random.Rng,
   distance: pure fn([Value?], [Value]) -> F64?,
   is_valid: pure fn([Value]) -> Bool,
 ) fails Problem {
@@ -152,7 +151,7 @@ fn Shares.take_turns(
       invariant @is_fair(distance, is_valid) and @follows(old self)
       invariant @has_offered(level, at, distance, is_valid)
 
-      if @is_unfilled(at) { @take_turn(at, level, edit rng, distance, is_valid) }
+      if @is_unfilled(at) { @take_turn(at, level, distance, is_valid) }
     }
   }
 }
@@ -161,7 +160,6 @@ fn Shares.take_turn(
   edit self,
   at: Size,
   level: Size,
-  edit rng: random.Rng,
   distance: pure fn([Value?], [Value]) -> F64?,
   is_valid: pure fn([Value]) -> Bool,
 ) fails Problem {
@@ -185,7 +183,7 @@ fn Shares.take_turn(
   record = @records[at]
   group = @pool.levels[level].donors_for(record)
   candidates = @pool.candidates(at, record, group, @uses_left, distance)
-  best = @fairest(record, candidates, edit rng, is_valid)
+  best = @fairest(at, candidates, is_valid)
   proof nearest_is_fair(self, best, candidates, at, level, distance, is_valid)
   chosen = best else return
   @give(at, Pick { donor: chosen.donor, level, distance: chosen.distance })
@@ -229,38 +227,44 @@ fn Shares.assign(edit self, at: Size, pick: Pick) {
   @borrowers[pick.donor].push(at)
 }
 
+// In a draw, the donor with the record's lowest lot wins. A lot depends on nothing but the seed and
+// the two positions, so no other record or donor can change it.
+fn Shares.lot(self, at: Size, donor: Size) -> u64 {
+  var of_record = random.stream(@seed, at)
+  var of_pair = random.stream(of_record.next(), donor)
+  of_pair.next()
+}
+
 // Of the nearest candidates that pass the check, draws one of those that fill the fewest records.
 fn Shares.fairest(
   self,
-  record: [Value?],
+  at: Size,
   candidates: [Candidate],
-  edit rng: random.Rng,
   is_valid: pure fn([Value]) -> Bool,
 ) -> Candidate? {
-  require candidates.all(candidate => is_donor(@pool.donors, candidate.donor, record.size))
+  require at < @records.size
+  require candidates.all(candidate => is_donor(@pool.donors, candidate.donor, @pool.width))
   proved require every candidate in candidates { not candidate.distance.is_nan() }
   proved require are_in_order(candidates)
   claim if result is some(chosen) { candidates.any(candidate => candidate.donor == chosen.donor) }
-  claim @pool.is_among_nearest(result, record, candidates, is_valid)
+  claim @pool.is_among_nearest(result, @records[at], candidates, is_valid)
 
+  record = @records[at]
   nearest = try @pool.nearest_passing(record, candidates, is_valid)
-  var tied: List<Candidate> = [nearest], fewest = @borrowers[nearest.donor].size
+  var best = nearest, lowest = (@borrowers[nearest.donor].size, @lot(at, nearest.donor))
   for candidate in candidates {
-    invariant every one in tied {
-      one.distance == nearest.distance
-        and @pool.would_pass(record, one.donor, is_valid)
-        and any other in candidates { identical(other, one) }
-    }
+    invariant best.distance == nearest.distance
+      and @pool.would_pass(record, best.donor, is_valid)
+      and any other in candidates { identical(other, best) }
 
-    if candidate.distance != nearest.distance or candidate.donor == nearest.donor { continue }
-    fills = @borrowers[candidate.donor].size
-    if fills > fewest or not @pool.passes(record, candidate.donor, is_valid) { continue }
-    if fills < fewest { tied.clear() }
-    fewest = fills
-    tied.push(candidate)
+    if candidate.distance != nearest.distance { continue }
+    rank = (@borrowers[candidate.donor].size, @lot(at, candidate.donor))
+    if rank < lowest and @pool.passes(record, candidate.donor, is_valid) {
+      (best, lowest) = (candidate, rank)
+    }
   }
 
-  tied[rng.below(tied.size)]
+  best
 }
 
 fn Shares.outcomes(

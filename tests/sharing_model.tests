@@ -1,5 +1,5 @@
-// Compares sharing with a slow model of its rules, which shares no code with it. The model draws
-// once for each choice, among the tied donors in input order, so it also pins what a seed gives.
+// Compares sharing with a slow model of its rules, which shares no code with it. The model works
+// out the same lots for its draws, so it also pins what a seed gives.
 
 import hotdeck { Filled, Outcome, Problem, Reason, Unfilled, fill }
 import random
@@ -11,8 +11,7 @@ data Loan { record: Size, way: Filled }
 type Model {
   case: Case,
   ways: List<List<Filled>>,  // For each record, every way to fill it, the best first.
-  rng: random.Rng,
-  loans: List<Loan> = [],  // In the order that they were made.
+  loans: List<Loan> = [],    // In the order that they were made.
   longest_chain: Int = 0,
 }
 
@@ -21,6 +20,12 @@ fn Case.group(self, at: Size, fields: [Size]) -> List<Size> {
     other = @records[donor]
     not other.has(none) and fields.all(field => other[field] == @records[at][field])
   })
+}
+
+fn Case.lot(self, at: Size, donor: Size) -> u64 {
+  var outer = random.stream(@salt, at)
+  var inner = random.stream(outer.next(), donor)
+  inner.next()
 }
 
 fn Case.ways(self, at: Size) -> List<Filled> {
@@ -59,13 +64,12 @@ fn Model.lend(edit self, record: Size, way: Filled) {
 
 fn Model.take_best(edit self, at: Size) {
   left = @ways[at].filter(way => @has_use_left(way.donor))
-  best = left.min_by(way => @rank(way)) else return
-  tied = left.filter(way => @rank(way) == @rank(best))
-  @lend(at, tied[@rng.below(tied.size)])
+  best = left.min_by(way => @rank(at, way)) else return
+  @lend(at, best)
 }
 
-fn Model.rank(self, way: Filled) -> (Size, F64, Int) {
-  (way.level, way.distance, @fills(way.donor))
+fn Model.rank(self, at: Size, way: Filled) -> (Size, F64, Int, u64) {
+  (way.level, way.distance, @fills(way.donor), @case.lot(at, way.donor))
 }
 
 fn Model.take_turn(edit self, at: Size, level: Size) {
@@ -116,7 +120,7 @@ fn Model.follow_chain(edit self, stranded: Size) {
 fn Model.run(case: Case) -> Model {
   size = case.records.size
   ways = List.filled_by(size, at => case.ways(at))
-  var model = Model { case, ways, rng: random.new(case.salt) }
+  var model = Model { case, ways }
   for at, chosen in chosen_ways(case) {
     if chosen is some(way) { model.lend(at, way) }
   }
