@@ -86,3 +86,34 @@ test "a chain can be hundreds of moves long" {
   expect share_by("{pairs}; A 1800 300; A 0 ?", 1, within_five_years, anything)
     == moved + ["0 from 0, level 0, distance 0"]
 }
+
+test "the earlier stranded record wins, though a later one's chain is shorter" (seed: Int) {
+  given = "A 24 100; A 30 200; A 36 300; A 26 ?; A 32 ?; A 21 ?; A 30 ?"
+  expect share_by(given, seed, within_five_years, anything) == [
+    "200 from 1, level 0, distance 4",
+    "300 from 2, level 0, distance 4",
+    "100 from 0, level 0, distance 3",
+    "used_up",
+  ]
+}
+
+// What became of the records with gaps, for each of the seeds 1 to 3,000.
+fn over_many_seeds(text: Str) -> List<List<Text>> {
+  List.filled_by(3000, i => share_by(text, i + 1, within_five_years, anything))
+}
+
+test "a stranded record draws among tied donors" {
+  runs = over_many_seeds("A 30 100; A 30 200; A 36 300; A 32 ?; A 32 ?; A 27 ?")
+  expect runs.all(run => not run.has("used_up"))
+  for lent in ["100 from 0", "200 from 1"] {
+    expect 1350 <= runs.count(run => run[2].starts_with(lent)) <= 1650
+  }
+}
+
+test "a displaced record draws among tied donors" {
+  runs = over_many_seeds("A 24 100; A 30 200; A 30 300; A 36 400; A 26 ?; A 32 ?; A 32 ?; A 21 ?")
+  expect runs.all(run => not run.has("used_up") and run[3].starts_with("100 from 0"))
+  for lent in ["200 from 1", "300 from 2"] {
+    expect 1350 <= runs.count(run => run[0].starts_with(lent)) <= 1650
+  }
+}
