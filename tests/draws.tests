@@ -1,4 +1,4 @@
-// With sharing, what a draw depends on.
+// With sharing, what a draw depends on, and that it's fair.
 
 import hotdeck { Choice, Outcome, ReuseLimit, Value, fill }
 import random
@@ -89,4 +89,27 @@ test "two records draw independently among the same donors" {
   }
 
   expect tally.size == 9 and tally.all((_, times) => 65 <= times <= 135)
+}
+
+// Nothing but their places tells twins apart, so whatever ties they meet, at a turn or anywhere in
+// a chain, a record should end with each as often as with the other.
+test "no donor wins for standing earlier than its twin" {
+  set_time_limit(120s)
+  var rng = random.new(each(0..12))
+  limit = 1 + rng.below(2)
+  twins = List.filled_by(5, i => "{rng.below(2)} {20 + 4 * i} 100;".repeat(2))
+  seekers = List.filled_by(10 * limit, _ => "{rng.below(2)} {16 + rng.below(25)} ?")
+  given = twins.join("") + seekers.join(";")
+
+  var taken = Map<(Size, Size), Int>()
+  for seed in 1..=300 {
+    for at, outcome in share_after([], given, seed, :at_most(limit)) {
+      if outcome is :filled(filled) { taken.increment((at, filled.donor)) }
+    }
+  }
+
+  for (at, donor), times in taken {
+    other = taken.get((at, donor ^ 1)) else 0
+    expect (times - other).pow(2) <= 16 * (times + other)  // Four standard deviations.
+  }
 }
