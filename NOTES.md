@@ -21,6 +21,7 @@ None.
 15. Of the choices that can't be followed, the first in my list is reported, with its record, its donor and a true reason, once the rest of the input has been found well formed.
 16. For a given seed and list of records, a draw depends only on which record is drawing and which donors are tied for it. If a tied donor that it didn't draw drops out, it draws the same one.
 17. With the same seed, adding, changing or removing a choice changes no outcome in another town, when the town is the only grouping.
+18. With sharing, no donor wins a tie for standing earlier in the input, at a turn or within a chain.
 
 ## Other rules
 - Records share a group when their values are equal. Text is compared exactly, case and spaces included; 0 and -0 are one number; and the text "1" isn't the number 1.

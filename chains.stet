@@ -257,7 +257,7 @@ fn Shares.try_to_move(
       return Move { mover, pick, previous }
     }
 
-    search.add_moves(mover, previous, level, offers, @pool)
+    search.add_moves(mover, previous, level, offers, @pool, @seed)
   }
 
   none
@@ -270,6 +270,7 @@ fn Search.add_moves(
   level: Size,
   offers: [Candidate],
   pool: Pool,
+  seed: Int,
 ) {
   require @is_reached.size == pool.donors.size and mover < pool.donors.size
   require offers.all(offered => is_donor(pool.donors, offered.donor, pool.width))
@@ -282,7 +283,8 @@ fn Search.add_moves(
   claim @adds_only(old self, mover, previous, level, offers)
   claim every i in 0..offers.size { @is_reached[offers[i].donor] }
 
-  order = offers.sorted_indexes((a, b) => a.distance < b.distance)
+  ranks = offers.map(offered => (offered.distance, lot(seed, mover, offered.donor)))
+  order = ranks.sorted_indexes((a, b) => a < b)
   for count, position in order {
     invariant every i in 0..order.size { @is_reached[offers[order[i]].donor] == (i < count) }
 

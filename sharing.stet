@@ -229,8 +229,8 @@ fn Shares.assign(edit self, at: Size, pick: Pick) {
 
 // In a draw, the donor with the record's lowest lot wins. A lot depends on nothing but the seed and
 // the two positions, so no other record or donor can change it.
-fn Shares.lot(self, at: Size, donor: Size) -> u64 {
-  var of_record = random.stream(@seed, at)
+fn lot(seed: Int, at: Size, donor: Size) -> u64 {
+  var of_record = random.stream(seed, at)
   var of_pair = random.stream(of_record.next(), donor)
   of_pair.next()
 }
@@ -251,14 +251,14 @@ fn Shares.fairest(
 
   record = @records[at]
   nearest = try @pool.nearest_passing(record, candidates, is_valid)
-  var best = nearest, lowest = (@borrowers[nearest.donor].size, @lot(at, nearest.donor))
+  var best = nearest, lowest = (@borrowers[nearest.donor].size, lot(@seed, at, nearest.donor))
   for candidate in candidates {
     invariant best.distance == nearest.distance
       and @pool.would_pass(record, best.donor, is_valid)
       and any other in candidates { identical(other, best) }
 
     if candidate.distance != nearest.distance { continue }
-    rank = (@borrowers[candidate.donor].size, @lot(at, candidate.donor))
+    rank = (@borrowers[candidate.donor].size, lot(@seed, at, candidate.donor))
     if rank < lowest and @pool.passes(record, candidate.donor, is_valid) {
       (best, lowest) = (candidate, rank)
     }

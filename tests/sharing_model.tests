@@ -44,7 +44,7 @@ fn Case.ways(self, at: Size) -> List<Filled> {
     }
   }
 
-  ways.sorted_by(way => (way.level, way.distance))
+  ways.sorted_by(way => (way.level, way.distance, @lot(at, way.donor)))
 }
 
 fn Case.is_chosen(self, at: Size) -> Bool { @choices.any(choice => choice.record == at) }
