@@ -324,7 +324,7 @@ fn Shares.offers(
 
   proof lists_the_offers(@pool, @records, at, level, distance, is_valid)
   record = @records[at]
-  var offers = List<Candidate>()
+  var offers = List<Candidate>(), draft = Draft.new(record)
   group = @pool.levels[level].donors_for(record)
   for count, donor in group {
     invariant every found in offers { count > 0 and found.donor <= group[count - 1] }
@@ -336,7 +336,7 @@ fn Shares.offers(
 
     if is_reached[donor] { continue }
     measured = distance(record, @pool.values_of(donor)) else continue
-    if measured.is_nan() or not @pool.passes(record, donor, is_valid) { continue }
+    if measured.is_nan() or not draft.passes_with(@pool.values_of(donor), is_valid) { continue }
     offers.push(Candidate { donor, distance: measured })
   }
 

@@ -170,13 +170,15 @@ fn Pool.why_unfilled(
     }
   }
 
-  var reason = Reason.no_donors
+  var reason = Reason.no_donors, draft = Draft.new(record)
   for groups in @levels {
     for donor in groups.donors_for(record) {
       reason = :all_rejected
       if uses_left[donor] > 0 { continue }
       measured = distance(record, @values_of(donor)) else continue
-      if not measured.is_nan() and @passes(record, donor, is_valid) { return :used_up }
+      if not measured.is_nan() and draft.passes_with(@values_of(donor), is_valid) {
+        return :used_up
+      }
     }
   }
 
@@ -267,20 +269,21 @@ fn Pool.nearest_passing(
   claim if result is some(chosen) { candidates.any(candidate => candidate.donor == chosen.donor) }
   claim @is_nearest(result, record, candidates, is_valid)
 
-  // The nearest of all usually passes. Trying it first saves building and checking a filled record
+  // The nearest of all usually passes. Trying it first saves checking a filled record
   // for each candidate that's merely the nearest so far, which in sorted data is half of them.
   nearest = try candidates.min_by(candidate => candidate.distance)
   if @passes(record, nearest.donor, is_valid) { return nearest }
 
-  var best: Candidate? = none
+  var best: Candidate? = none, draft = Draft.new(record)
   for candidate in candidates {
     if best is some(held) and held.distance <= candidate.distance { continue }
-    if @passes(record, candidate.donor, is_valid) { best = candidate }
+    if draft.passes_with(@values_of(candidate.donor), is_valid) { best = candidate }
   }
 
   best
 }
 
+// This copies the whole record, so a loop over donors uses a Draft instead.
 fn Pool.passes(self, record: [Value?], donor: Size, is_valid: pure fn([Value]) -> Bool) -> Bool {
   require is_donor(@donors, donor, record.size)
   claim result == @would_pass(record, donor, is_valid)

@@ -252,6 +252,7 @@ fn Shares.fairest(
   record = @records[at]
   nearest = try @pool.nearest_passing(record, candidates, is_valid)
   var best = nearest, lowest = (@borrowers[nearest.donor].size, lot(@seed, at, nearest.donor))
+  var draft = Draft.new(record)
   for candidate in candidates {
     invariant best.distance == nearest.distance
       and @pool.would_pass(record, best.donor, is_valid)
@@ -259,7 +260,7 @@ fn Shares.fairest(
 
     if candidate.distance != nearest.distance { continue }
     rank = (@borrowers[candidate.donor].size, lot(@seed, at, candidate.donor))
-    if rank < lowest and @pool.passes(record, candidate.donor, is_valid) {
+    if rank < lowest and draft.passes_with(@pool.values_of(candidate.donor), is_valid) {
       (best, lowest) = (candidate, rank)
     }
   }

@@ -1,0 +1,31 @@
+// Checking a record against many donors, without copying all of its fields for each.
+
+part of hotdeck
+
+// `values` is the record as the latest donor would fill it, and `gaps` lists the fields it lacks.
+type Draft { record: [Value?], values: List<Value>, gaps: List<Size> }
+  where values.size == record.size and gaps.all(field => field < record.size)
+  claim every field in 0..@record.size { @gaps.has(field) == (@record[field] is none) }
+  claim every field in 0..@record.size {
+    if @record[field] is some(observed) { identical(@values[field], observed) }
+  }
+
+fn Draft.new(record: [Value?]) -> Draft {
+  claim identical(result.record, record)
+
+  var gaps = List<Size>()
+  for field, value in record {
+    if value is none { gaps.push(field) }
+  }
+
+  // The 0 is never seen, since a donor's value replaces it before any check.
+  Draft { record, values: record.map(value => value else Value.number(0)), gaps }
+}
+
+fn Draft.passes_with(edit self, donor: [Value], is_valid: pure fn([Value]) -> Bool) -> Bool {
+  require donor.size == @record.size
+  claim result == is_valid(as_filled(@record, donor))
+
+  for field in @gaps { @values[field] = donor[field] }
+  is_valid(@values)
+}
