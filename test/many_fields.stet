@@ -35,7 +35,8 @@ fn within_five_years(record: [Value?], donor: [Value]) -> F64? {
 }
 
 fn spends_within_income(person: [Value]) -> Bool {
-  person[spending] is :number(spent) and person[income] is :number(pay) and spent <= pay
+  some(:number(spent)) = person.get(spending) else return false
+  person.get(income) is some(:number(pay)) and spent <= pay
 }
 
 fn try_survey(title: Str, records: [List<Value?>]) {
