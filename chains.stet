@@ -3,13 +3,16 @@
 part of hotdeck
 
 // A record could take this donor. `previous` is the position of the move that wants the donor it
-// would give up, and is none for the stranded record, which has no donor.
-data Move { mover: Size, pick: Pick, previous: Size? }
+// would give up, and is none for the stranded record, which has no donor. `depth` is the number of
+// moves that lead to this one.
+data Move { mover: Size, pick: Pick, previous: Size?, depth: Size }
 
 // `moves` has one move to each donor that this search has reached, all of which are used up.
 type Search {
   stranded: Size,
   moves: List<Move> = [],
+  leads: List<Lead> = [],      // These all have the shortest length, and the last is next.
+  postponed: List<Lead> = [],  // These are longer.
   is_reached: List<Bool>,
   is_dead: ProofOnly<List<Bool>>,  // What `is_reached` was when it began.
 }
@@ -24,14 +27,14 @@ fn Shares.fill_stranded(
   claim @is_fair(distance, is_valid) and @follows(old self)
   claim @is_dead_end(result, @records.size, distance, is_valid)
 
-  var is_reached = List.filled(@records.size, false)
+  var is_reached = List.filled(@records.size, false), floors = List.filled(@records.size, Size(0))
   for at in 0..@records.size {
-    invariant is_reached.size == @records.size
+    invariant is_reached.size == @records.size and floors.size == @records.size
     invariant @is_fair(distance, is_valid) and @follows(old self)
     invariant @is_dead_end(is_reached, at, distance, is_valid)
 
     if @is_unfilled(at) {
-      is_reached = @fill_by_chain(at, is_reached, distance, is_valid)
+      is_reached = @fill_by_chain(at, is_reached, edit floors, distance, is_valid)
     }
   }
 
@@ -44,10 +47,12 @@ fn Shares.fill_by_chain(
   edit self,
   stranded: Size,
   take is_reached: List<Bool>,
+  edit floors: [Size],
   distance: pure fn([Value?], [Value]) -> F64?,
   is_valid: pure fn([Value]) -> Bool,
 ) -> List<Bool> {
   require stranded < @records.size and is_reached.size == @records.size
+  require floors.size == @records.size
   proved require @is_unfilled(stranded) and @is_fair(distance, is_valid)
   proved require @is_dead_end(is_reached, stranded, distance, is_valid)
   claim result.size == @records.size
@@ -55,7 +60,14 @@ fn Shares.fill_by_chain(
   claim @is_dead_end(result, stranded + 1, distance, is_valid)
 
   var search = Search { stranded, is_dead: proof_only(is_reached), is_reached }
-  if @find_chain(edit search, distance, is_valid) is some(last) {
+  shortest = @find_chain(edit search, floors, distance, is_valid) else return search.is_reached
+  raise_to_shortest(edit floors, search.moves, shortest)
+  search.unmark()
+
+  // With those floors, the second search only tries chains that short, and so meets the best first.
+  search = Search { stranded, is_dead: search.is_dead, is_reached: take search.is_reached }
+  if @find_chain(edit search, floors, distance, is_valid) is some(last) {
+    raise_dead_ends(edit floors, search.moves, last)
     @make_moves(search, last)
     search.unmark()
   }
@@ -118,18 +130,27 @@ fn Move.is_in_range(self, pool: Pool, move_count: Size) -> Bool {
     and if @previous is some(previous) { previous < move_count } else { true }
 }
 
-// Searches breadth first, and returns the last move of a shortest chain.
+fn Search.is_in_range(self, pool: Pool) -> Bool {
+  @is_reached.size == pool.donors.size
+    and @moves.all(move => move.is_in_range(pool, @moves.size))
+    and @leads.all(lead => lead.is_in_range(pool, @moves.size))
+    and @postponed.all(lead => lead.is_in_range(pool, @moves.size))
+}
+
+// Follows the shortest leads first, as A* does, and returns the last move of a shortest chain.
 fn Shares.find_chain(
   self,
   edit search: Search,
+  floors: [Size],
   distance: pure fn([Value?], [Value]) -> F64?,
   is_valid: pure fn([Value]) -> Bool,
 ) -> Move? {
-  require search.stranded < @records.size
-  require search.is_reached.size == @records.size and search.moves.is_empty()
+  require search.stranded < @records.size and floors.size == @records.size
+  require search.is_reached.size == @records.size
+  require search.moves.is_empty() and search.leads.is_empty() and search.postponed.is_empty()
   proved require search.is_sound(self, distance, is_valid) and @is_fair(distance, is_valid)
   proved require @may_move(search.stranded)
-  claim search.moves.all(move => move.is_in_range(@pool, search.moves.size))
+  claim search.is_in_range(@pool)
   claim if result is some(last) {
     last.is_in_range(@pool, search.moves.size) and @uses_left[last.pick.donor] > 0
   }
@@ -140,90 +161,44 @@ fn Shares.find_chain(
       and @may_move(last.mover)
       and @pool.is_fair_pick(@records, @uses_left, last.mover, last.pick, distance, is_valid)
   } else {
-    search.has_tried(self, search.moves.size, distance, is_valid)
-  }
-
-  if @try_to_move(search.stranded, none, edit search, distance, is_valid) is some(last) {
-    return last
-  }
-
-  var next: Size = 0
-  while next < search.moves.size {
-    // Once `next` catches up, no record that the search has met can leave the reached donors.
-    invariant search.has_tried(self, next, distance, is_valid)
-    decreases search.most_moves() - next
-
-    if @try_to_free(next, edit search, distance, is_valid) is some(last) { return last }
-    next += 1
-  }
-
-  none
-}
-
-// Tries to move each of the records that hold the donor which this move wants, unless it was
-// chosen for them.
-fn Shares.try_to_free(
-  self,
-  position: Size,
-  edit search: Search,
-  distance: pure fn([Value?], [Value]) -> F64?,
-  is_valid: pure fn([Value]) -> Bool,
-) -> Move? {
-  require position < search.moves.size and search.is_reached.size == @records.size
-  require search.moves.all(move => move.is_in_range(@pool, search.moves.size))
-  proved require search.is_sound(self, distance, is_valid)
-  proved require search.has_tried(self, position, distance, is_valid)
-    and @is_fair(distance, is_valid)
-  claim search.moves.all(move => move.is_in_range(@pool, search.moves.size))
-  claim if result is some(last) {
-    last.is_in_range(@pool, search.moves.size) and @uses_left[last.pick.donor] > 0
-  }
-
-  claim search.is_sound(self, distance, is_valid) and search.extends(old search)
-  claim if result is some(last) {
-    search.displaces(last.mover, last.previous, @picks)
-      and @may_move(last.mover)
-      and @pool.is_fair_pick(@records, @uses_left, last.mover, last.pick, distance, is_valid)
-  } else {
-    search.has_tried(self, position + 1, distance, is_valid)
-  }
-
-  borrowers = @borrowers[search.moves[position].pick.donor]
-  for count, borrower in borrowers {
-    invariant position < search.moves.size
-    invariant search.is_sound(self, distance, is_valid) and search.extends(old search)
-    invariant every i in 0..count {
-      @is_chosen[borrowers[i]]
-        or @pool.is_enclosed(@records, search.is_reached, borrowers[i], distance, is_valid)
+    every at in 0..@records.size {
+      if search.has_met(self, at) {
+        @pool.is_enclosed(@records, search.is_reached, at, distance, is_valid)
+      }
     }
+  }
 
-    if @is_chosen[borrower] { continue }
-    if @try_to_move(borrower, position, edit search, distance, is_valid) is some(last) {
-      return last
-    }
+  search.leads.push(Lead { mover: search.stranded, previous: none, depth: 0, length: 0 })
+  while search.take_lead(@pool) is some(lead) {
+    // Once the leads run out, no record that the search has met can leave the reached donors.
+    invariant search.covers(self, distance, is_valid)
+    invariant search.is_in_range(@pool)
+    invariant search.is_sound(self, distance, is_valid) and search.has_sound_leads(self)
+    decreases (search.most_moves() - search.moves.size, search.patience())
+
+    if @try_to_move(lead, edit search, floors, distance, is_valid) is some(last) { return last }
   }
 
   none
 }
 
 // Returns the record's move to its best donor with a use left. Until it finds one, it adds a move
-// to each used-up donor that would do and hasn't been reached, the best first.
+// to each used-up donor that would do and hasn't been reached, the best first. Those whose chains
+// are longer than the lead's are left for a later lead.
 fn Shares.try_to_move(
   self,
-  mover: Size,
-  previous: Size?,
+  lead: Lead,
   edit search: Search,
+  floors: [Size],
   distance: pure fn([Value?], [Value]) -> F64?,
   is_valid: pure fn([Value]) -> Bool,
 ) -> Move? {
-  require mover < @records.size and search.is_reached.size == @records.size
-  require if previous is some(position) { position < search.moves.size } else { true }
-  require search.moves.all(move => move.is_in_range(@pool, search.moves.size))
-  proved require search.is_sound(self, distance, is_valid)
-  proved require search.displaces(mover, previous, @picks) and has_gap(@records[mover])
-  proved require @may_move(mover)
-  claim search.moves.size >= old search.moves.size
-  claim search.moves.all(move => move.is_in_range(@pool, search.moves.size))
+  require search.is_in_range(@pool) and lead.is_in_range(@pool, search.moves.size)
+  require floors.size == @records.size
+  proved require search.is_sound(self, distance, is_valid) and search.has_sound_leads(self)
+  proved require search.displaces(lead.mover, lead.previous, @picks)
+  proved require @may_move(lead.mover) and has_gap(@records[lead.mover])
+  claim search.is_in_range(@pool)
   claim if result is some(last) {
     last.is_in_range(@pool, search.moves.size) and @uses_left[last.pick.donor] > 0
   }
@@ -234,16 +209,27 @@ fn Shares.try_to_move(
       and @may_move(last.mover)
       and @pool.is_fair_pick(@records, @uses_left, last.mover, last.pick, distance, is_valid)
   } else {
-    @pool.is_enclosed(@records, search.is_reached, mover, distance, is_valid)
+    search.has_sound_leads(self)
+      and search.keeps_up_with(old search, self)
+      and (search.has_lead(lead.mover)
+        or @pool.is_enclosed(@records, search.is_reached, lead.mover, distance, is_valid))
+      and (search.moves.size > old search.moves.size
+        or search.patience() < (old search).patience() + lead.patience())
   }
 
+  mover = lead.mover
+  first_new = search.moves.size
+  var later: Length? = none
   for level in 0..@pool.levels.size {
+    invariant search.is_in_range(@pool) and search.moves.size >= first_new
     invariant search.is_sound(self, distance, is_valid) and search.extends(old search)
+    invariant if later is some(length) { length > lead.length }
+    invariant @pool.has_none_left(@records, @uses_left, mover, level, distance, is_valid)
     invariant every earlier in 0..level {
       every donor in 0..@records.size {
         if offer_at(@records, @pool.groupings(), mover, earlier, donor, distance, is_valid)
             is not none {
-          search.is_reached[donor]
+          search.is_reached[donor] or (later is not none and not lead.is_due(floors, donor))
         }
       }
     }
@@ -254,42 +240,42 @@ fn Shares.try_to_move(
     proof nearest_is_fair(self, best, left, mover, level, distance, is_valid)
     if best is some(chosen) {
       pick = Pick { donor: chosen.donor, level, distance: chosen.distance }
-      return Move { mover, pick, previous }
+      return Move { mover, pick, previous: lead.previous, depth: lead.depth }
     }
 
-    search.add_moves(mover, previous, level, offers, @pool, @seed)
+    due = lead.due_among(offers, floors, edit later)
+    search.add_moves(lead, level, due, @pool, @seed)
   }
 
+  search.add_leads(first_new, lead, self)
+  if later is some(length) { search.postponed.push(Lead { ..lead, length }) }
   none
 }
 
 fn Search.add_moves(
   edit self,
-  mover: Size,
-  previous: Size?,
+  lead: Lead,
   level: Size,
   offers: [Candidate],
   pool: Pool,
   seed: Int,
 ) {
-  require @is_reached.size == pool.donors.size and mover < pool.donors.size
+  require @is_in_range(pool) and lead.is_in_range(pool, @moves.size)
   require offers.all(offered => is_donor(pool.donors, offered.donor, pool.width))
-  require if previous is some(position) { position < @moves.size } else { true }
-  require @moves.all(move => move.is_in_range(pool, @moves.size))
   proved require @marks_its_moves() and are_in_order(offers)
   proved require every offered in offers { not @is_reached[offered.donor] }
-  claim @moves.size >= old @moves.size and @moves.all(move => move.is_in_range(pool, @moves.size))
+  claim @moves.size >= old @moves.size and @is_in_range(pool)
   claim @marks_its_moves() and @extends(old self)
-  claim @adds_only(old self, mover, previous, level, offers)
+  claim @adds_only(old self, lead.mover, lead.previous, level, offers)
   claim every i in 0..offers.size { @is_reached[offers[i].donor] }
 
-  ranks = offers.map(offered => (offered.distance, lot(seed, mover, offered.donor)))
+  ranks = offers.map(offered => (offered.distance, lot(seed, lead.mover, offered.donor)))
   order = ranks.sorted_indexes((a, b) => a < b)
   for count, position in order {
     invariant every i in 0..order.size { @is_reached[offers[order[i]].donor] == (i < count) }
 
     pick = Pick { donor: offers[position].donor, level, distance: offers[position].distance }
-    @moves.push(Move { mover, pick, previous })
+    @moves.push(Move { mover: lead.mover, pick, previous: lead.previous, depth: lead.depth })
     @is_reached[pick.donor] = true
   }
 }

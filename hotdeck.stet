@@ -5,7 +5,7 @@ pub module
 
 must not panic
 
-part chains, choices, drafts, first_come, groups, input, search, sharing
+part chains, choices, drafts, first_come, floors, groups, input, leads, search, sharing
 part lemmas, most_filled, rules, sharing_lemmas
 
 import random

@@ -224,27 +224,64 @@ spec fn Search.adds_only(
   }
 }
 
-// It has tried to move the stranded record, and all that may move and hold the first `count` moves'
-// donors.
-spec fn Search.has_tried(
+spec fn Lead.is_due(self, floors: [Size], donor: Int) -> Bool {
+  floors.get(donor) is some(floor) and @depth + 1 + floor <= @length
+}
+
+spec fn Search.all_leads(self) -> [Lead] { @postponed + @leads }
+
+spec fn Search.has_lead(self, at: Int) -> Bool {
+  any lead in @all_leads() { lead.mover == at }
+}
+
+spec fn Search.has_sound_leads(self, shares: Shares) -> Bool {
+  every lead in @all_leads() {
+    @displaces(lead.mover, lead.previous, shares.picks) and shares.may_move(lead.mover)
+  }
+}
+
+// The record may move, and holds the donor that the move at this position wants.
+spec fn Search.would_displace(self, shares: Shares, position: Int, at: Int) -> Bool {
+  shares.picks[at] is some(held)
+    and held.donor == @moves[position].pick.donor
+    and not shares.is_chosen[at]
+}
+
+spec fn Search.has_leads_for(self, shares: Shares, position: Int) -> Bool {
+  every at in 0..shares.picks.size {
+    if @would_displace(shares, position, at) { @has_lead(at) }
+  }
+}
+
+// No lead is lost, and each record that a new move would displace has one.
+spec fn Search.keeps_up_with(self, before: Search, shares: Shares) -> Bool {
+  (every at: Size {
+    if before.has_lead(at) { @has_lead(at) }
+  }) and every position in before.moves.size..@moves.size { @has_leads_for(shares, position) }
+}
+
+spec fn Search.has_met(self, shares: Shares, at: Int) -> Bool {
+  at == @stranded or any position in 0..@moves.size { @would_displace(shares, position, at) }
+}
+
+// Each record that the search has met still has a lead, or else no donor left to reach.
+spec fn Search.covers(
   self,
   shares: Shares,
-  count: Int,
   distance: pure fn([Value?], [Value]) -> F64?,
   is_valid: pure fn([Value]) -> Bool,
 ) -> Bool {
-  shares.pool.is_enclosed(shares.records, @is_reached, @stranded, distance, is_valid)
-    and count <= @moves.size
-    and every i in 0..count {
-      every at in 0..shares.picks.size {
-        if shares.picks[at] is some(held)
-            and held.donor == @moves[i].pick.donor
-            and not shares.is_chosen[at] {
-          shares.pool.is_enclosed(shares.records, @is_reached, at, distance, is_valid)
-        }
-      }
+  every at in 0..shares.picks.size {
+    if @has_met(shares, at) {
+      @has_lead(at) or shares.pool.is_enclosed(shares.records, @is_reached, at, distance, is_valid)
     }
+  }
 }
+
+// A lead that's put off comes back longer, so that can only happen so often.
+spec fn Lead.patience(self) -> Int { (1 << 58) + 1 - @length }
+
+spec fn Search.patience(self) -> Int { @all_leads().sum(lead => lead.patience()) }
 
 // Each move reaches a new donor, so this stays the same as the search goes on.
 spec fn Search.most_moves(self) -> Int {

@@ -2,6 +2,7 @@
 
 import hotdeck { Choice, Outcome, Problem, ReuseLimit, Value, fill }
 import random
+import ./helpers { by_first }
 
 pub data Case {
   records: List<List<Value?>>,
@@ -10,7 +11,8 @@ pub data Case {
   salt: Int,
   choices: List<Choice> = [],
   has_odd_distances: Bool = false,
-  scarcity: Int = 1,  // The distance allows about one donor in this many.
+  scarcity: Int = 1,   // The distance allows about one donor in this many.
+  reach: F64? = none,  // It also rules out donors whose third field is farther off than this.
 }
 
 pub type Ending = outcomes(List<Outcome>) | problem(Problem)
@@ -71,6 +73,21 @@ pub fn scarce_case(seed: u64) -> Case {
   }
 }
 
+// The groupings cut across each other, only near donors will do, and the spare ones are all at one
+// end. So a call follows many long chains, and each search relies on what the earlier ones found.
+pub fn crossing_case(seed: u64) -> Case {
+  var rng = random.new(seed)
+  limit = 1 + rng.below(2)
+  groups = rng.between(2, 3)
+  records: List<List<Value?>> = List.filled_by(240, at => {
+    donor_percent = 100 / (limit + 1) + if at < 120 { 15 } else { -15 }
+    answer = if rng.below(100) < donor_percent { some_values[1] } else { none }
+    [:number(F64(rng.below(groups))), :number(F64(rng.below(groups))), :number(F64(at)), answer]
+  })
+
+  Case { records, groupings: [[0], [1]], limit: :at_most(limit), salt: rng.below(1000), reach: 22 }
+}
+
 // An arbitrary number that depends on all of the values.
 fn Case.scramble(self, values: [Value?]) -> Int {
   var hash = @salt
@@ -88,6 +105,10 @@ fn exact_text(value: Value?) -> Text {
 }
 
 pub fn Case.distance(self, record: [Value?], donor: [Value]) -> F64? {
+  if @reach is some(reach) and by_first(record[2..], donor[2..]) is some(apart) and apart > reach {
+    return none
+  }
+
   hash = @scramble(record + donor.map(value => some(value)))
   if hash / 4 % @scarcity != 0 { return none }
   if @has_odd_distances and odd_distances.get(hash % 31) is some(odd) { return odd }

@@ -3,7 +3,7 @@
 
 import hotdeck { Filled, Outcome, Problem, Reason, Unfilled, fill }
 import random
-import ./cases { Case, ending_of, odd_case, random_case, scarce_case }
+import ./cases { Case, crossing_case, ending_of, odd_case, random_case, scarce_case }
 import ./choices_model { careless_case, chosen_ways, with_choices }
 
 data Loan { record: Size, way: Filled }
@@ -166,6 +166,16 @@ test "sharing agrees with the model when some distances are NaN, infinite or -0"
 test "the scarce cases have chains of one to four moves" {
   longest = List.filled_by(60, seed => Model.run(scarce_case(u64(seed))).longest_chain)
   for moves in 1..=4 { expect longest.has(moves) }
+}
+
+test "sharing agrees with the model when chains run through crossing groups" (seed: u64) {
+  case = crossing_case(seed)
+  expect case.shared_out() == case.modeled()
+}
+
+test "most of the crossing cases have a chain of five moves or more" {
+  longest = List.filled_by(10, seed => Model.run(crossing_case(u64(seed))).longest_chain)
+  expect longest.count(moves => moves >= 5) > 5
 }
 
 test "sharing agrees with the model when some donors are chosen" (seed: u64) {
