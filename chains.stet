@@ -221,9 +221,7 @@ fn Shares.try_to_move(
   first_new = search.moves.size
   var later: Length? = none
   for level in 0..@pool.levels.size {
-    invariant search.is_in_range(@pool) and search.moves.size >= first_new
     invariant search.is_sound(self, distance, is_valid) and search.extends(old search)
-    invariant if later is some(length) { length > lead.length }
     invariant @pool.has_none_left(@records, @uses_left, mover, level, distance, is_valid)
     invariant every earlier in 0..level {
       every donor in 0..@records.size {

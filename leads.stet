@@ -47,9 +47,7 @@ fn Lead.due_among(
   }
 
   var due = List<Candidate>()
-  for count, offered in offers {
-    invariant every kept in due { count > 0 and kept.donor <= offers[count - 1].donor }
-
+  for offered in offers {
     length = @length_with(floors, offered.donor)
     if length <= @length { due.push(offered) } else { later = min(later else length, length) }
   }
@@ -98,22 +96,9 @@ fn Search.add_leads(edit self, first: Size, source: Lead, shares: Shares) {
   claim if first == @moves.size { @leads == old @leads }
 
   for position in reverse first..@moves.size {
-    invariant @is_in_range(shares.pool) and @has_sound_leads(shares)
-    invariant every at: Size {
-      if (old self).has_lead(at) { @has_lead(at) }
-    }
-
-    invariant every done in position..@moves.size { @has_leads_for(shares, done) }
-    invariant if first == @moves.size { @leads == old @leads }
-
     borrowers = shares.borrowers[@moves[position].pick.donor]
-    spec before = self
     for place, mover in reverse borrowers {
       invariant @is_in_range(shares.pool) and @has_sound_leads(shares)
-      invariant every at: Size {
-        if before.has_lead(at) { @has_lead(at) }
-      }
-
       invariant every i in place..borrowers.size {
         shares.is_chosen[borrowers[i]] or @has_lead(borrowers[i])
       }

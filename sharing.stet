@@ -254,10 +254,6 @@ fn Shares.fairest(
   var best = nearest, lowest = (@borrowers[nearest.donor].size, lot(@seed, at, nearest.donor))
   var draft = Draft.new(record)
   for candidate in candidates {
-    invariant best.distance == nearest.distance
-      and @pool.would_pass(record, best.donor, is_valid)
-      and any other in candidates { identical(other, best) }
-
     if candidate.distance != nearest.distance { continue }
     rank = (@borrowers[candidate.donor].size, lot(@seed, at, candidate.donor))
     if rank < lowest and draft.passes_with(@pool.values_of(candidate.donor), is_valid) {
