@@ -25,9 +25,8 @@ None.
 
 ## Other rules
 - Records share a group when their values are equal. Text is compared exactly, case and spaces included; 0 and -0 are one number; and the text "1" isn't the number 1.
-- Only none is a gap. Empty text is an observed value.
 - If every grouping names a field that a record lacks, its reason is `:no_donors`.
-- A distance may be negative or infinite. An infinite one doesn't rule a donor out.
+- A distance may be negative.
 - A NaN distance that fails the call does so whatever the check would say of that donor.
 - To find an unfilled record's reason, or a chain, the distance and the check are also run on used-up donors, even those whose limit is 0.
 - A choice that would break rule 3, 4 or 5 can't be followed. Of the choices that name one donor, the first that goes over its limit is the one at fault.

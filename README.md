@@ -61,8 +61,8 @@ demo/main.stet does the same for a survey in CSV. To try it: `stet build demo/ma
 
 | Argument | What it is |
 |-|-|
-| `records` | Lists of the same size, whose items are `:text(…)`, `:number(…)` or `none`. A number is an F64, so give a long id as text. |
-| `distance` | How far a record with gaps is from a donor, or none to rule that donor out. Any field that it compares may be a gap in the record. |
+| `records` | Lists of the same size, whose items are `:text(…)`, `:number(…)` or `none`. A number is an F64, so give a long id as text. Only `none` is a gap. **Empty text is a value, and is lent like any other,** so pass a blank cell as `none`. |
+| `distance` | How far a record with gaps is from a donor, or none to rule that donor out. **An infinite distance doesn't rule a donor out,** and that donor is used once no nearer one is left, so return none instead. Any field that it compares may be a gap in the record. |
 | `is_valid` | Whether a record is acceptable as a donor would fill it. |
 | `groupings` | The lists of fields that a donor must share with the record, in the order to try them. `[]` among them means any donor, and the default is `[[]]`. A grouping is passed over if the record lacks one of its fields. |
 | `reuse_limit` | How many records a donor may fill in this call: `:unlimited`, which is the default, `:at_most(n)`, or `:per_record(limits)` with a limit for each record. |
@@ -182,6 +182,7 @@ A claim of your own can rely on `fill`'s, which are then proved again for your d
 - That printing a `Value` loses no text and no digits, on generated values. -0 prints as 0.
 - That the first NaN distance is the one reported when several would fail the call, by comparison with a slow model on random tables.
 - That a new project can add the package with no warning of a panic, and rely on a claim of `fill`'s (test/importer.sh).
+- That an infinite distance and empty text are taken as described above, by examples.
 - That the example above prints what it shows, with sharing too, does what's said above with a choice, and fills any pattern of gaps (test/readme.sh).
 
 The times above were measured by hand, with test/large.stet, test/large_shared.stet and test/large_chosen.stet. If the input is malformed in several ways, nothing checks which of them is reported.

@@ -10,8 +10,8 @@ part lemmas, most_filled, rules, sharing_lemmas
 
 import random
 
-// What a field holds. A record is a list of optional values, in which none is a gap. Records and
-// fields are both known by their positions, counted from 0.
+// What a field holds. A record is a list of optional values, in which none is a gap, but empty
+// text isn't. Records and fields are both known by their positions, counted from 0.
 pub type Value = text(Text) | number(F64)
 
 Value is Shown {
@@ -61,7 +61,8 @@ Reason is Shown {
 // too, so an earlier record gets a donor that a later one also wants.
 //
 // `distance` is given a record that has gaps, and a donor. It returns none to rule that donor out.
-// A NaN fails the call if that donor has uses left and a record's turn reaches its group.
+// An infinite distance doesn't. A NaN fails the call if that donor has uses left and a record's
+// turn reaches its group.
 // `is_valid` is given the record as a donor would fill it, and has to pass it.
 //
 // Each of `groupings` lists the fields that a donor must share with the record. They're tried in
