@@ -1,7 +1,7 @@
 # Notes
 
 ## Open questions
-None.
+- Should a record's draw in a chain be independent of its own earlier draws? Rule 16 means that a record keeps one order of the donors for all of its ties. So a donor that lost at the record's turn is less likely to win a later tie against one that wasn't in the first, as in one time in three, though never for its place in the input. Drawing afresh would make that even, but would break rule 16, so I kept the rule.
 
 ## Rules that must always hold
 1. A value that I observed never changes, and no record is lost or moved.

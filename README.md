@@ -99,20 +99,27 @@ The same donors will do for a record either way. With sharing, they're given out
 2. **Ties are spread.** Of equally near donors, the one that fills the fewest records so far wins, even with no limit. A tie that's left is drawn, with each donor equally likely. The same input and seed give the same answer.
 3. **Nobody is stranded needlessly.** Each record that's still unfilled, in input order, may then take over a filled record's donor, if that record can move to another that will do. That may displace a third, and so on. A chain with the fewest moves is used, and its last record takes its best donor with a use left: the earliest grouping, then the nearest, then as in rule 2.
 
-Among equally short chains, the stranded record takes the best donor that it can: the earliest grouping, then the nearest, then the earliest in the input. If several of that donor's records could make way, the one that has had it longest does. Each displaced record but the last chooses in the same way.
+Among equally short chains, the stranded record takes the best donor that it can: the earliest grouping, then the nearest, then by a draw among those that give a chain that short. If several of that donor's records could make way, the one that has had it longest does. Each displaced record but the last chooses in the same way.
+
+**Draws hold still.** For a given seed and list of records, a draw depends only on which record is drawing and which donors are tied for it. If a tied donor that it didn't draw drops out of the tie, it draws the same one. Different records draw independently, and no donor wins for standing earlier in the input. A draw goes by positions, so inserting, removing or reordering records redraws them.
 
 A moved record's values, `donor` and `distance` are those of its final donor, and its `level` is the first grouping that they share. `:used_up` means that some donor would do, but no chain frees one. While chains are sought, a NaN distance only rules that donor out for that record.
 
-Here half of the records have a gap, the limit is 1, and a donor is at most five years apart in age. Memory grows only with the number of records.
+Here half of the records have a gap, the limit is 1, and a donor is at most five years apart in age. Memory grows with the records, and not with the pairs of records and donors.
 
 | Records | Groupings | First come | Sharing | Memory |
 |-|-|-|-|-|
 | 100,000 | Groups of 1,000 | 0.3 s | 1 s | 50 MB |
-| 1,000,000 | Groups of 1,000 | 5 s | 9 to 17 s | 500 MB |
-| 20,000 | One group | 0.3 s | 8 to 11 s | 15 MB |
-| 20,000 | Groups of 1,000, then `[]` | 0.06 s | 4 to 24 s | 15 MB |
+| 1,000,000 | Groups of 1,000 | 6 s | 10 to 14 s | 500 MB |
+| 100,000 | Town, then job, in groups of 1,000 | 0.3 s | 4 to 6 s | 55 MB |
+| 100,000 | Town, then job, in groups of 50 | 0.1 s | 1 s | 55 MB |
+| 100,000 with a check, and 44 to 104 fields | Groups of 1,000 | 1 to 2 s | 4 to 7 s | Up to 1.3 GB |
+| 20,000 | One group | 0.3 s | 1 to 5 s | 15 MB |
+| 20,000 | Groups of 1,000, then `[]` | 0.06 s | 3 to 6 s | 15 MB |
 
-**With scarce donors, don't share large data in a wide group, even as the last grouping.** The search for each chain may measure every filled record against every donor in its groups. With `[]` after the groups of 1,000, one survey of 100,000 still took a second, but another hadn't finished after 15 minutes.
+Longer chains and more groupings take longer. The slowest survey of 100,000 that was tried in groups of 1,000 had three groupings that cut across each other and a check, and took 45 seconds.
+
+**With scarce donors, don't share large data in a wide group, even as the last grouping.** The searches for chains may measure every filled record against every donor in its groups, several times over. With `[]` after the groups of 1,000, one survey of 100,000 still took a second, but another took 2 minutes.
 
 ## Choosing a donor by hand
 If you know a better donor for a record than the nearest, name the two by their positions. This works with sharing and without. Add a line to the first example:
@@ -125,6 +132,7 @@ Record 3 now takes its income from record 1, though record 0 is nearer and in it
 
 - **A chosen record's outcome has the usual form.** Its `distance` is the one to that donor, and its `level` is the first grouping that they share.
 - **Choices come first,** wherever their records stand. Each counts against its donor's limit, and as a record that it fills when ties are spread. The other records are then filled as usual, and sharing never moves a chosen one.
+- **A choice affects other records only through the donors' uses.** It redraws nobody else's tie. If the town is your only grouping, then with the same seed, adding, changing or removing a choice changes no outcome in another town.
 - **A choice doesn't override your groups, distance, check or limits.** If one can't be followed, `fill` fails with `:bad_choice(record, donor, objection)`, which prints as "record 2 can't be filled from donor 1: the distance rules the donor out". The first such choice in your list is reported, with the first of these objections that applies.
 
 | Objection | What's wrong |
@@ -175,7 +183,9 @@ A claim of your own can rely on `fill`'s, which are then proved again for your d
 
 ## What's only tested
 - With sharing: the order of the turns, that each takes the nearest donor that's left, that a tie goes to the donor that fills the fewest (chosen records included), that a chain is the shortest and which one is chosen, that a filled record stays filled, and exactly when a NaN fails the call. These are compared with a slow model on random tables, and have examples.
-- That the draw is fair and that a seed repeats it, over 3,000 seeds and 3,000 towns.
+- That the draw is fair and that a seed repeats it, over 3,000 seeds and 3,000 towns, and that it's fair within chains too.
+- That draws hold still, that records draw independently, and that a choice leaves other towns alone, on random tables and by examples.
+- That sharing stays quick when groupings cross or records have many fields, on the large surveys above and on smaller random ones.
 - That an empty list of choices changes no answer, by an example. It's the default, so every test without choices passes it too.
 - Which objection is given when several are true of a choice, by comparison with a slow model.
 - How a `Reason`, an `Objection` or a `Problem` is worded, by examples.
@@ -185,4 +195,4 @@ A claim of your own can rely on `fill`'s, which are then proved again for your d
 - That an infinite distance and empty text are taken as described above, by examples.
 - That the example above prints what it shows, with sharing too, does what's said above with a choice, and fills any pattern of gaps (test/readme.sh).
 
-The times above were measured by hand, with test/large.stet, test/large_shared.stet and test/large_chosen.stet. If the input is malformed in several ways, nothing checks which of them is reported.
+The times above were measured by hand, with test/large.stet, test/large_shared.stet, test/large_chosen.stet, test/crossing.stet and test/many_fields.stet, apart from the survey with three groupings. If the input is malformed in several ways, nothing checks which of them is reported.

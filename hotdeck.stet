@@ -27,8 +27,8 @@ Value is Shown {
 // each record, of which only the complete records' matter.
 pub type ReuseLimit = unlimited | at_most(Size) | per_record(List<Size>)
 
-// How the donors are given out. `fair` draws among tied donors, and the same seed repeats its
-// draws.
+// How the donors are given out. `fair` draws among tied donors. With the same seed and records, a
+// draw depends only on which record is drawing and which donors are tied.
 pub type Sharing = first_come | fair(seed: Int)
 
 // What became of one record.
