@@ -103,6 +103,8 @@ Among equally short chains, the stranded record takes the best donor that it can
 
 **Draws hold still.** For a given seed and list of records, a draw depends only on which record is drawing and which donors are tied for it. If a tied donor that it didn't draw drops out of the tie, it draws the same one. Different records draw independently, and no donor wins for standing earlier in the input. A draw goes by positions, so inserting, removing or reordering records redraws them.
 
+**A record keeps one order of the donors for all of its ties,** so its later draws aren't independent of its earlier ones. A donor that lost a draw at the record's turn is less likely to win a later tie in a chain against a donor that wasn't in that draw. If it lost to one rival, it beats a new one about one time in three, and not one in two.
+
 A moved record's values, `donor` and `distance` are those of its final donor, and its `level` is the first grouping that they share. `:used_up` means that some donor would do, but no chain frees one. While chains are sought, a NaN distance only rules that donor out for that record.
 
 Here half of the records have a gap, the limit is 1, and a donor is at most five years apart in age. Memory grows with the records, and not with the pairs of records and donors.
