@@ -1,21 +1,12 @@
 // With sharing, how a stranded record takes over a filled record's donor.
 
-import hotdeck { ReuseLimit, Value, fill }
-import ./helpers { anything, by_age, records, summaries, town_then_anywhere, within_five_years }
-
-fn share_by(
-  text: Str,
-  seed: Int,
-  distance: pure fn([Value?], [Value]) -> F64?,
-  is_valid: pure fn([Value]) -> Bool,
-  limit: ReuseLimit = :at_most(1),
-) -> List<Text> {
-  summaries(fill(records(text), distance, is_valid, town_then_anywhere, limit, :fair(seed)))
-}
+import hotdeck { Value }
+import ./helpers { Survey, by_age, records, summaries, within_five_years }
 
 test "a chain can have two moves, and one into a wider group" (seed: Int) {
   given = "A 30 100; A 36 200; B 42 300; A 32 ?; A 38 ?; A 27 ?; A 26 ?; A 60 ?"
-  expect share_by(given, seed, within_five_years, anything) == [
+  survey = Survey(given, within_five_years, :at_most(1), :fair(seed))
+  expect summaries(survey.fill()) == [
     "200 from 1, level 0, distance 4",
     "300 from 2, level 1, distance 4",
     "100 from 0, level 0, distance 3",
@@ -30,10 +21,13 @@ fn spends_within_income(record: [Value]) -> Bool {
 
 test "a move must pass the check" (seed: Int) {
   given = "A 30 900 100; A 40 200 100; A 30 ? 150; A 30 ? 500"
-  expect share_by(given, seed, by_age, spends_within_income)
+  var survey = Survey(given, by_age, :at_most(1), :fair(seed))
+  survey.is_valid = spends_within_income
+  expect summaries(survey.fill())
     == ["200 from 1, level 0, distance 10", "900 from 0, level 0, distance 0"]
-  expect share_by(given.replace("150", "250"), seed, by_age, spends_within_income)
-    == ["900 from 0, level 0, distance 0", "used_up"]
+
+  survey.records = records(given.replace("150", "250"))
+  expect summaries(survey.fill()) == ["900 from 0, level 0, distance 0", "used_up"]
 }
 
 // The distance to town B's donor is NaN up to this age, and rules it out for anyone older.
@@ -44,14 +38,18 @@ fn nan_up_to(oldest: F64, record: [Value?], donor: [Value]) -> F64? {
 
 test "a NaN fails the call during the turns, but only rules a donor out of a chain" (seed: Int) {
   given = "A 30 100; B 30 200; A 30 ?; A 31 ?"
-  expect share_by(given, seed, (a, b) => nan_up_to(30, a, b), anything)
+  expect summaries(Survey(given, nan_up_to(30, _, _), :at_most(1), :fair(seed)).fill())
     == ["100 from 0, level 0, distance 0", "used_up"]
-  expect share_by(given, seed, (a, b) => nan_up_to(31, a, b), anything) fails :nan_distance(3, 1)
+  expect Survey(given, nan_up_to(31, _, _), :at_most(1), :fair(seed)).fill() fails :nan_distance(
+    3,
+    1,
+  )
 }
 
 test "the shortest chain wins, though a longer one begins with a nearer donor" (seed: Int) {
   given = "A 30 1; A 24 2; A 18 3; A 37 4; A 43 5; A 28 ?; A 22 ?; A 39 ?; A 32 ?"
-  expect share_by(given, seed, within_five_years, anything) == [
+  survey = Survey(given, within_five_years, :at_most(1), :fair(seed))
+  expect summaries(survey.fill()) == [
     "1 from 0, level 0, distance 2",
     "2 from 1, level 0, distance 2",
     "5 from 4, level 0, distance 4",
@@ -61,7 +59,8 @@ test "the shortest chain wins, though a longer one begins with a nearer donor" (
 
 test "of equally short chains, the stranded record gets its best donor" (seed: Int) {
   given = "A 37 1; A 43 2; A 30 3; A 24 4; A 39 ?; A 28 ?; A 32 ?"
-  expect share_by(given, seed, within_five_years, anything) == [
+  survey = Survey(given, within_five_years, :at_most(1), :fair(seed))
+  expect summaries(survey.fill()) == [
     "1 from 0, level 0, distance 2",
     "4 from 3, level 0, distance 4",
     "3 from 2, level 0, distance 2",
@@ -70,7 +69,8 @@ test "of equally short chains, the stranded record gets its best donor" (seed: I
 
 test "any of a donor's records can move, and a second chain can use that donor too" (seed: Int) {
   given = "A 30 1; A 36 2; A 30 ?; A 32 ?; A 31 ?; A 27 ?; A 26 ?; A 25 ?"
-  expect share_by(given, seed, within_five_years, anything, :at_most(3)) == [
+  survey = Survey(given, within_five_years, :at_most(3), :fair(seed))
+  expect summaries(survey.fill()) == [
     "1 from 0, level 0, distance 0",
     "2 from 1, level 0, distance 4",
     "2 from 1, level 0, distance 5",
@@ -83,13 +83,14 @@ test "any of a donor's records can move, and a second chain can use that donor t
 test "a chain can be hundreds of moves long" {
   pairs = List.filled_by(300, i => "A {6 * i} {i}; A {6 * i + 2} ?").join(";")
   moved = List.filled_by(300, i => "{i + 1} from {2 * i + 2}, level 0, distance 4")
-  expect share_by("{pairs}; A 1800 300; A 0 ?", 1, within_five_years, anything)
-    == moved + ["0 from 0, level 0, distance 0"]
+  survey = Survey("{pairs}; A 1800 300; A 0 ?", within_five_years, :at_most(1), :fair(1))
+  expect summaries(survey.fill()) == moved + ["0 from 0, level 0, distance 0"]
 }
 
 test "the earlier stranded record wins, though a later one's chain is shorter" (seed: Int) {
   given = "A 24 100; A 30 200; A 36 300; A 26 ?; A 32 ?; A 21 ?; A 30 ?"
-  expect share_by(given, seed, within_five_years, anything) == [
+  survey = Survey(given, within_five_years, :at_most(1), :fair(seed))
+  expect summaries(survey.fill()) == [
     "200 from 1, level 0, distance 4",
     "300 from 2, level 0, distance 4",
     "100 from 0, level 0, distance 3",
@@ -99,7 +100,9 @@ test "the earlier stranded record wins, though a later one's chain is shorter" (
 
 // What became of the records with gaps, for each of the seeds 1 to 3,000.
 fn over_many_seeds(text: Str) -> List<List<Text>> {
-  List.filled_by(3000, i => share_by(text, i + 1, within_five_years, anything))
+  List.filled_by(3000, i => {
+    summaries(Survey(text, within_five_years, :at_most(1), :fair(i + 1)).fill())
+  })
 }
 
 test "a stranded record draws among tied donors" {

@@ -1,33 +1,27 @@
 // With sharing, what a draw depends on, and that it's fair.
 
-import hotdeck { Choice, Outcome, ReuseLimit, Value, fill }
+import hotdeck { Value, fill }
 import random
 import ./cases { Case, random_case, scarce_case }
 import ./choices_model { with_choices }
-import ./helpers { anything, records, town_then_anywhere, within_five_years }
-
-fn share_after(choices: [Choice], text: Str, seed: Int, limit: ReuseLimit) -> List<Outcome> {
-  given = records(text)
-  fill(given, within_five_years, anything, town_then_anywhere, limit, :fair(seed), choices)
-}
+import ./helpers { Survey, anything, within_five_years }
 
 test "a choice in one town doesn't redraw another, even with anywhere last" {
   given = "A 30 100; A 30 200; A 30 ?; B 30 300; B 30 400; B 30 500; B 30 ?"
   for seed in 1..=1000 {
-    unchosen = share_after([], given, seed, :unlimited)
-    for donor in 0..2 {
-      expect share_after([Choice { record: 2, donor }], given, seed, :unlimited)[6] == unchosen[6]
-    }
+    survey = Survey(given, within_five_years, :unlimited, :fair(seed))
+    unchosen = survey.fill()
+    for donor in 0..2 { expect survey.fill(choices: [(2, donor)])[6] == unchosen[6] }
   }
 }
 
 test "a record draws the same donor when another drops out of the tie" {
   given = "A 30 100; A 30 200; A 30 300; A 30 ?; A 31 ?"
   for seed in 1..=1000 {
-    unchosen = share_after([], given, seed, :at_most(1))
+    survey = Survey(given, within_five_years, :at_most(1), :fair(seed))
+    unchosen = survey.fill()
     :filled(filled) = unchosen[4] else panic("there are donors to spare")
-    choice = Choice { record: 4, donor: filled.donor }
-    expect share_after([choice], given, seed, :at_most(1)) == unchosen
+    expect survey.fill(choices: [(4, filled.donor)]) == unchosen
   }
 }
 
@@ -103,7 +97,7 @@ test "no donor wins for standing earlier than its twin" {
 
   var taken = Map<(Size, Size), Int>()
   for seed in 1..=300 {
-    for at, outcome in share_after([], given, seed, :at_most(limit)) {
+    for at, outcome in Survey(given, within_five_years, :at_most(limit), :fair(seed)).fill() {
       if outcome is :filled(filled) { taken.increment((at, filled.donor)) }
     }
   }

@@ -1,4 +1,4 @@
-import hotdeck { Outcome, ReuseLimit, Value, fill }
+import hotdeck { Choice, Outcome, ReuseLimit, Sharing, Value, fill }
 
 // Reads records such as "north 30 ?; south 41 900", in which ? is a gap.
 pub fn records(text: Str) -> List<List<Value?>> {
@@ -24,8 +24,8 @@ pub fn donors(outcomes: [Outcome]) -> List<Size?> {
     .map(outcome => if outcome is :filled(filled) { some(filled.donor) } else { none })
 }
 
-// The tests of sharing have records that begin with a town, an age and an income.
-pub const town_then_anywhere: List<List<Size>> = [[0], []]
+// A survey's records begin with a town, an age and an income.
+const town_then_anywhere: List<List<Size>> = [[0], []]
 
 pub fn by_age(record: [Value?], donor: [Value]) -> F64? { by_first(record[1..], donor[1..]) }
 
@@ -34,8 +34,36 @@ pub fn within_five_years(record: [Value?], donor: [Value]) -> F64? {
   if years <= 5 { years } else { none }
 }
 
-pub fn share(text: Str, seed: Int, limit: ReuseLimit = :at_most(1)) -> List<Outcome> {
-  fill(records(text), by_age, anything, town_then_anywhere, limit, :fair(seed))
+// The arguments for a call of `fill`. Each test names its own distance and limit.
+pub data Survey {
+  records: List<List<Value?>>,
+  distance: fn([Value?], [Value]) -> F64?,
+  limit: ReuseLimit,
+  sharing: Sharing,
+  is_valid: fn([Value]) -> Bool = anything,
+  groupings: List<List<Size>> = town_then_anywhere,
+}
+
+pub fn Survey.new(
+  text: Str,
+  take distance: fn([Value?], [Value]) -> F64?,
+  take limit: ReuseLimit,
+  sharing: Sharing,
+) -> Survey {
+  Survey { records: records(text), distance, limit, sharing }
+}
+
+// Each choice is a record and its donor.
+pub fn Survey.fill(self, choices: [(Size, Size)] = []) -> List<Outcome> {
+  fill(
+    @records,
+    (a, b) => @distance(a, b),
+    record => @is_valid(record),
+    @groupings,
+    @limit,
+    @sharing,
+    choices.map(((record, donor)) => Choice { record, donor }),
+  )
 }
 
 // What became of each record that had gaps.
