@@ -1,6 +1,6 @@
 // Random inputs, for comparing `fill` with its models.
 
-import hotdeck { Choice, Outcome, Problem, ReuseLimit, Value, fill }
+import hotdeck { Choice, Outcome, Problem, ReuseLimit, Sharing, Value, fill }
 import random
 import ./helpers { by_first }
 
@@ -128,17 +128,19 @@ pub fn Case.allows(self, donor: Size, times: Int) -> Bool {
   }
 }
 
-pub fn Case.shared_out(self) -> List<Outcome> {
+pub fn Case.fill(self, sharing: Sharing) -> List<Outcome> {
   fill(
     @records,
     (a, b) => @distance(a, b),
     record => @is_valid(record),
     @groupings,
     @limit,
-    :fair(@salt),
+    sharing,
     @choices,
   )
 }
+
+pub fn Case.shared_out(self) -> List<Outcome> { @fill(:fair(@salt)) }
 
 pub fn ending_of(run: fn() -> List<Outcome> fails Problem) -> Ending {
   Ending.outcomes(run()) catch problem { Ending.problem(problem) }

@@ -97,26 +97,3 @@ test "the earlier stranded record wins, though a later one's chain is shorter" (
     "used_up",
   ]
 }
-
-// What became of the records with gaps, for each of the seeds 1 to 3,000.
-fn over_many_seeds(text: Str) -> List<List<Text>> {
-  List.filled_by(3000, i => {
-    summaries(Survey(text, within_five_years, :at_most(1), :fair(i + 1)).fill())
-  })
-}
-
-test "a stranded record draws among tied donors" {
-  runs = over_many_seeds("A 30 100; A 30 200; A 36 300; A 32 ?; A 32 ?; A 27 ?")
-  expect runs.all(run => not run.has("used_up"))
-  for lent in ["100 from 0", "200 from 1"] {
-    expect 1350 <= runs.count(run => run[2].starts_with(lent)) <= 1650
-  }
-}
-
-test "a displaced record draws among tied donors" {
-  runs = over_many_seeds("A 24 100; A 30 200; A 30 300; A 36 400; A 26 ?; A 32 ?; A 32 ?; A 21 ?")
-  expect runs.all(run => not run.has("used_up") and run[3].starts_with("100 from 0"))
-  for lent in ["200 from 1", "300 from 2"] {
-    expect 1350 <= runs.count(run => run[0].starts_with(lent)) <= 1650
-  }
-}

@@ -4,7 +4,9 @@ import hotdeck { Value, fill }
 import random
 import ./cases { Case, random_case, scarce_case }
 import ./choices_model { with_choices }
-import ./helpers { Survey, anything, within_five_years }
+import ./helpers { Survey, anything, by_age, donors, records, summaries, tally, within_five_years }
+
+// ## What a draw depends on
 
 test "a choice in one town doesn't redraw another, even with anywhere last" {
   given = "A 30 100; A 30 200; A 30 ?; B 30 300; B 30 400; B 30 500; B 30 ?"
@@ -74,15 +76,67 @@ test "a draw holds whatever the other records do, and whichever losers drop out"
   expect draw_among(pairs, seed)[watched] == some(winner)
 }
 
+// ## That draws are fair
+
+test "the draw is fair over many seeds, and a seed repeats it" {
+  given = "A 30 100; A 30 200; A 30 300; A 30 ?"
+  surveys = List.filled_by(3000, i => Survey(given, by_age, :unlimited, :fair(i + 1)))
+  drawn = surveys.map(survey => donors(survey.fill())[0])
+  expect tally(drawn, 3).all(times => 850 <= times <= 1150)
+  for i, donor in drawn { expect donors(surveys[i].fill()) == [donor] }
+}
+
+test "the draw is fair over many towns in one call" {
+  towns = List.filled_by(3000, n => "{n} 30 100; {n} 30 200; {n} 30 300; {n} 30 ?")
+  borrowed = summaries(Survey(towns.join(";"), by_age, :unlimited, :fair(1)).fill())
+  for income in ["100", "200", "300"] {
+    expect 850 <= borrowed.count(summary => summary.starts_with(income)) <= 1150
+  }
+}
+
+test "tied donors that fail the check don't tilt the draw" {
+  given = records("A 30 0; A 30 100; A 30 0; A 30 0; A 30 200; A 30 300; A 30 ?")
+  drawn = List.filled_by(3000, seed => {
+    donors(fill(given, by_age, record => record[2] != :number(0), sharing: :fair(seed)))[0]
+  })
+
+  for donor, times in tally(drawn, 6) {
+    expect if given[donor][2] == :number(0) { times == 0 } else { 850 <= times <= 1150 }
+  }
+}
+
+// What became of the records with gaps, for each of the seeds 1 to 3,000.
+fn over_many_seeds(text: Str) -> List<List<Text>> {
+  List.filled_by(3000, i => {
+    summaries(Survey(text, within_five_years, :at_most(1), :fair(i + 1)).fill())
+  })
+}
+
+test "a stranded record draws among tied donors" {
+  runs = over_many_seeds("A 30 100; A 30 200; A 36 300; A 32 ?; A 32 ?; A 27 ?")
+  expect runs.all(run => not run.has("used_up"))
+  for lent in ["100 from 0", "200 from 1"] {
+    expect 1350 <= runs.count(run => run[2].starts_with(lent)) <= 1650
+  }
+}
+
+test "a displaced record draws among tied donors" {
+  runs = over_many_seeds("A 24 100; A 30 200; A 30 300; A 36 400; A 26 ?; A 32 ?; A 32 ?; A 21 ?")
+  expect runs.all(run => not run.has("used_up") and run[3].starts_with("100 from 0"))
+  for lent in ["200 from 1", "300 from 2"] {
+    expect 1350 <= runs.count(run => run[0].starts_with(lent)) <= 1650
+  }
+}
+
 test "two records draw independently among the same donors" {
-  var tally = Map<(Size?, Size?), Int>()
+  var pairs = Map<(Size?, Size?), Int>()
   for seed in 1..=900 {
     first = draw_among([(1, 0), (1, 2), (1, 4)], seed)[1]
     second = draw_among([(3, 0), (3, 2), (3, 4)], seed)[3]
-    tally.increment((first, second))
+    pairs.increment((first, second))
   }
 
-  expect tally.size == 9 and tally.all((_, times) => 65 <= times <= 135)
+  expect pairs.size == 9 and pairs.all((_, times) => 65 <= times <= 135)
 }
 
 // Nothing but their places tells twins apart, so whatever ties they meet, at a turn or anywhere in

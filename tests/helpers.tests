@@ -1,4 +1,4 @@
-import hotdeck { Choice, Outcome, ReuseLimit, Sharing, Value, fill }
+import hotdeck { Choice, Outcome, Reason, ReuseLimit, Sharing, Value, fill }
 
 // Reads records such as "north 30 ?; south 41 900", in which ? is a gap.
 pub fn records(text: Str) -> List<List<Value?>> {
@@ -22,6 +22,16 @@ pub fn donors(outcomes: [Outcome]) -> List<Size?> {
   outcomes
     .filter(outcome => outcome is not :complete(_))
     .map(outcome => if outcome is :filled(filled) { some(filled.donor) } else { none })
+}
+
+// How often each of the first `count` records is among the donors.
+pub fn tally(drawn: [Size?], count: Size) -> List<Int> {
+  List.filled_by(count, donor => Int(drawn.count(other => other == some(donor))))
+}
+
+// Why the last record wasn't filled.
+pub fn last_reason(outcomes: [Outcome]) -> Reason? {
+  if outcomes.last() is some(:unfilled(unfilled)) { unfilled.reason } else { none }
 }
 
 // A survey's records begin with a town, an age and an income.

@@ -1,7 +1,7 @@
 // When a NaN distance fails the call, and when it doesn't.
 
-import hotdeck { Outcome, Reason, ReuseLimit, Value, fill }
-import ./helpers { by_first, donors, records }
+import hotdeck { Outcome, ReuseLimit, Value, fill }
+import ./helpers { by_first, donors, last_reason, records }
 
 // The distance is NaN if the donor's first field is "odd", or if the record's is.
 fn nan_if_odd(record: [Value?], donor: [Value]) -> F64? {
@@ -12,10 +12,6 @@ fn nan_if_odd(record: [Value?], donor: [Value]) -> F64? {
 // Looks in the same town, and then in the same region.
 fn fill_under(limit: ReuseLimit, text: Str) -> List<Outcome> {
   fill(records(text), nan_if_odd, record => record[3] != :text("bad"), [[1, 2], [1]], limit)
-}
-
-fn last_reason(outcomes: [Outcome]) -> Reason? {
-  if outcomes.last() is some(:unfilled(unfilled)) { unfilled.reason } else { none }
 }
 
 test "a NaN counts even if another donor in the group would do" {

@@ -1,24 +1,23 @@
-import hotdeck { Reason, fill }
-import ./helpers { by_first, records }
+import hotdeck { Outcome, Reason, fill }
+import ./helpers { by_first, last_reason, records }
 
-// Why the last record wasn't filled.
-fn reason(text: Str) -> Reason? {
-  outcomes = fill(records(text), by_first, record => record[2] != :text("bad"), [[1]], :at_most(1))
-  if outcomes.last() is some(:unfilled(unfilled)) { unfilled.reason } else { none }
+// Looks only in the same region, and uses each donor once.
+fn fill_by_region(text: Str) -> List<Outcome> {
+  fill(records(text), by_first, record => record[2] != :text("bad"), [[1]], :at_most(1))
 }
 
 test "no donors: the group has none, or is unknown" {
-  expect reason("30 south a; 30 north ?") == :no_donors
-  expect reason("30 south a; 30 ? ?") == :no_donors
+  expect last_reason(fill_by_region("30 south a; 30 north ?")) == :no_donors
+  expect last_reason(fill_by_region("30 south a; 30 ? ?")) == :no_donors
 }
 
 test "all rejected: a higher limit wouldn't have helped" {
-  expect reason("30 north bad; old north a; 30 north ?") == :all_rejected
-  expect reason("30 north a 1; 30 north ? 2; 30 north bad ?") == :all_rejected
+  expect last_reason(fill_by_region("30 north bad; old north a; 30 north ?")) == :all_rejected
+  expect last_reason(fill_by_region("30 north a 1; 30 north ? 2; 30 north bad ?")) == :all_rejected
 }
 
 test "used up: a higher limit would have helped" {
-  expect reason("30 north bad; 80 north a; 30 north ?; 30 north ?") == :used_up
+  expect last_reason(fill_by_region("30 north bad; 80 north a; 30 north ?; 30 north ?")) == :used_up
 }
 
 test "each reason is put in its own words" {

@@ -1,7 +1,7 @@
 // With sharing, who gets a donor at each grouping, and how ties are spread.
 
-import hotdeck { ReuseLimit, fill }
-import ./helpers { Survey, by_age, donors, records, summaries }
+import hotdeck { ReuseLimit }
+import ./helpers { Survey, by_age, donors, summaries, tally }
 
 const three_alike = "A 30 100; A 30 200; A 30 300"
 
@@ -17,11 +17,6 @@ test "nobody is put out for another" (seed: Int) {
   expect summaries(survey.fill()) == ["used_up", "100 from 0, level 0, distance 1"]
 }
 
-// How often each of the first `count` records is among the donors.
-fn tally(chosen: [Size?], count: Size) -> List<Int> {
-  List.filled_by(count, donor => Int(chosen.count(other => other == some(donor))))
-}
-
 test "ties are spread, but never to a donor that's farther" (seed: Int) {
   given = "{three_alike}; A 31 400{"; A 30 ?".repeat(7)}"
   outcomes = Survey(given, by_age, :unlimited, :fair(seed)).fill()
@@ -32,35 +27,8 @@ test "ties are spread, but never to a donor that's farther" (seed: Int) {
 test "a tie goes by the records that a donor fills, and not by its uses left" (seed: Int) {
   limits = ReuseLimit.per_record([0, 1, 5, 9, 9, 9, 9])
   given = "{three_alike}{"; A 30 ?".repeat(4)}"
-  chosen = donors(Survey(given, by_age, limits, :fair(seed)).fill())
-  expect chosen == [1, 2, 2, 2] or chosen == [2, 1, 2, 2]
-}
-
-test "the draw is fair over many seeds, and a seed repeats it" {
-  given = "{three_alike}; A 30 ?"
-  surveys = List.filled_by(3000, i => Survey(given, by_age, :unlimited, :fair(i + 1)))
-  chosen = surveys.map(survey => donors(survey.fill())[0])
-  expect tally(chosen, 3).all(times => 850 <= times <= 1150)
-  for i, donor in chosen { expect donors(surveys[i].fill()) == [donor] }
-}
-
-test "the draw is fair over many towns in one call" {
-  towns = List.filled_by(3000, n => "{n} 30 100; {n} 30 200; {n} 30 300; {n} 30 ?")
-  borrowed = summaries(Survey(towns.join(";"), by_age, :unlimited, :fair(1)).fill())
-  for income in ["100", "200", "300"] {
-    expect 850 <= borrowed.count(summary => summary.starts_with(income)) <= 1150
-  }
-}
-
-test "tied donors that fail the check don't tilt the draw" {
-  given = records("A 30 0; A 30 100; A 30 0; A 30 0; A 30 200; A 30 300; A 30 ?")
-  chosen = List.filled_by(3000, seed => {
-    donors(fill(given, by_age, record => record[2] != :number(0), sharing: :fair(seed)))[0]
-  })
-
-  for donor, times in tally(chosen, 6) {
-    expect if given[donor][2] == :number(0) { times == 0 } else { 850 <= times <= 1150 }
-  }
+  drawn = donors(Survey(given, by_age, limits, :fair(seed)).fill())
+  expect drawn == [1, 2, 2, 2] or drawn == [2, 1, 2, 2]
 }
 
 test "bad input is refused with sharing too" {

@@ -1,6 +1,7 @@
-// Compares `fill` with a slow model, which is written from the spec and shares no code with it.
+// Compares first come with a slow model, which is written from the spec and shares no code with it.
+// Sharing has its own model, in sharing_model.tests.
 
-import hotdeck { Filled, Objection, Outcome, Problem, Reason, Unfilled, Value, fill }
+import hotdeck { Filled, Objection, Outcome, Problem, Reason, Unfilled, Value }
 import ./cases { Case, ending_of, odd_case, random_case }
 import ./choices_model { careless_case, chosen_ways, with_choices }
 
@@ -58,39 +59,28 @@ fn Case.expected_outcomes(self) -> List<Outcome> {
   expected
 }
 
-fn Case.outcomes(self) -> List<Outcome> {
-  fill(
-    @records,
-    (a, b) => @distance(a, b),
-    record => @is_valid(record),
-    @groupings,
-    @limit,
-    choices: @choices,
-  )
-}
-
-test "fill agrees with the model" (seed: u64) {
+test "first come agrees with the model" (seed: u64) {
   case = random_case(seed)
-  expect case.outcomes() == case.expected_outcomes()
+  expect case.fill(:first_come) == case.expected_outcomes()
 }
 
-test "fill agrees with the model when some distances are NaN, infinite or -0" (seed: u64) {
+test "first come agrees with the model when some distances are NaN, infinite or -0" (seed: u64) {
   case = odd_case(seed)
-  expect ending_of(() => case.outcomes()) == ending_of(() => case.expected_outcomes())
+  expect ending_of(() => case.fill(:first_come)) == ending_of(() => case.expected_outcomes())
 }
 
-test "fill agrees with the model when some donors are chosen" (seed: u64) {
+test "first come agrees with the model when some donors are chosen" (seed: u64) {
   case = with_choices(random_case(seed))
-  expect case.outcomes() == case.expected_outcomes()
+  expect case.fill(:first_come) == case.expected_outcomes()
 }
 
-test "fill agrees with the model when some choices can't be followed" (seed: u64) {
+test "first come agrees with the model when some choices can't be followed" (seed: u64) {
   case = careless_case(seed)
-  expect ending_of(() => case.outcomes()) == ending_of(() => case.expected_outcomes())
+  expect ending_of(() => case.fill(:first_come)) == ending_of(() => case.expected_outcomes())
 }
 
 test "the careless cases meet every objection, and some of them succeed" {
-  endings = List.filled_by(300, seed => ending_of(() => careless_case(u64(seed)).outcomes()))
+  endings = List.filled_by(300, seed => ending_of(() => careless_case(u64(seed)).fill(:first_come)))
   expect endings.any(ending => ending is :outcomes(_))
   for objection in Objection.all {
     expect endings.any(ending => ending is :problem(:bad_choice(_, _, met)) and met == objection)
@@ -98,13 +88,13 @@ test "the careless cases meet every objection, and some of them succeed" {
 }
 
 test "many of the cases with odd distances fail, and many don't" {
-  endings = List.filled_by(100, seed => ending_of(() => odd_case(u64(seed)).outcomes()))
+  endings = List.filled_by(100, seed => ending_of(() => odd_case(u64(seed)).fill(:first_come)))
   expect 20 <= endings.count(ending => ending is :problem(_)) <= 80
 }
 
 test "the random cases reach every level and every reason" {
   var outcomes = List<Outcome>()
-  for seed in 0..100 { outcomes.append(random_case(u64(seed)).outcomes()) }
+  for seed in 0..100 { outcomes.append(random_case(u64(seed)).fill(:first_come)) }
   for level in 0..3 {
     expect outcomes.any(outcome => outcome is :filled(filled) and filled.level == level)
   }
