@@ -1,6 +1,6 @@
 // With sharing, how a stranded record takes over a filled record's donor.
 
-import hotdeck { Value }
+import hotdeck { ReuseLimit, Value }
 import ./helpers { Survey, by_age, records, summaries, within_five_years }
 
 test "a chain can have two moves, and one into a wider group" (seed: Int) {
@@ -95,5 +95,36 @@ test "the earlier stranded record wins, though a later one's chain is shorter" (
     "300 from 2, level 0, distance 4",
     "100 from 0, level 0, distance 3",
     "used_up",
+  ]
+}
+
+test "the record that has had a donor longest makes way, though it stands later" (seed: Int) {
+  given = "A 30 100; A 36 200; B 32 ?; A 32 ?; B 27 ?"
+  survey = Survey(given, within_five_years, :at_most(2), :fair(seed))
+  expect summaries(survey.fill()) == [
+    "100 from 0, level 1, distance 2",
+    "200 from 1, level 0, distance 4",
+    "100 from 0, level 1, distance 3",
+  ]
+}
+
+test "in a chain, an earlier grouping beats a nearer donor" (seed: Int) {
+  given = "A 30 100; A 36 200; B 27 300; B 33 400; A 32 ?; B 29 ?; A 26 ?"
+  survey = Survey(given, within_five_years, :at_most(1), :fair(seed))
+  expect summaries(survey.fill()) == [
+    "200 from 1, level 0, distance 4",
+    "300 from 2, level 0, distance 2",
+    "100 from 0, level 0, distance 4",
+  ]
+}
+
+test "a chain's last record takes the tied donor that fills the fewest" (seed: Int) {
+  given = "A 30 100; A 36 200; A 36 300; A 32 ?; A 36 ?; A 27 ?"
+  limits = ReuseLimit.per_record([1, 3, 1, 0, 0, 0])
+  survey = Survey(given, within_five_years, limits, :fair(seed))
+  expect summaries(survey.fill(choices: [(4, 1)])) == [
+    "300 from 2, level 0, distance 4",
+    "200 from 1, level 0, distance 0",
+    "100 from 0, level 0, distance 3",
   ]
 }

@@ -89,6 +89,14 @@ test "a choice can't override a limit" (sharing: Sharing) {
   expect barred.fill(choices: [(2, 1)]) fails :bad_choice(2, 1, :over_limit)
 }
 
+test "of several objections to a choice, the first is given" (sharing: Sharing) {
+  survey = Survey("B 50 100; A 30 ?", within_five_years, :at_most(0), sharing)
+  expect survey.fill(choices: [(1, 0)]) fails :bad_choice(1, 0, :ruled_out)
+
+  by_town = Survey { ..survey, groupings: [[0]] }
+  expect by_town.fill(choices: [(1, 0)]) fails :bad_choice(1, 0, :not_in_groups)
+}
+
 test "a choice can't make a donor of a record with gaps, even once filled" (sharing: Sharing) {
   survey = Survey(two_of_each, by_age, :unlimited, sharing)
   expect survey.fill(choices: [(2, 0), (3, 2)]) fails :bad_choice(3, 2, :donor_has_gaps)

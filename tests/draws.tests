@@ -8,6 +8,12 @@ import ./helpers { Survey, anything, by_age, donors, records, summaries, tally, 
 
 // ## What a draw depends on
 
+test "the seeds -1 to 8 each draw a known donor" {
+  given = "A 30 100; A 30 200; A 30 300; A 30 ?"
+  surveys = List.filled_by(10, i => Survey(given, within_five_years, :at_most(1), :fair(i - 1)))
+  expect surveys.map(survey => donors(survey.fill())[0]) == [0, 0, 2, 2, 0, 1, 0, 0, 2, 1]
+}
+
 test "a choice in one town doesn't redraw another, even with anywhere last" {
   given = "A 30 100; A 30 200; A 30 ?; B 30 300; B 30 400; B 30 500; B 30 ?"
   for seed in 1..=1000 {

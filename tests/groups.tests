@@ -1,5 +1,5 @@
-import hotdeck { Filled, fill }
-import ./helpers { anything, by_first, donors, records }
+import hotdeck { Filled, Sharing, fill }
+import ./helpers { Survey, anything, by_first, donors, last_reason, records, within_five_years }
 
 const region = 1
 const town = 2
@@ -44,4 +44,11 @@ test "numbers are grouped by value, apart from text, and keep their sign" {
   outcomes = fill(given, by_first, anything, [[1]])
   expect donors(outcomes) == [3]
   expect outcomes[0] is :filled(filled) and filled.values[1] is :number(zero) and 1.0 / zero < 0
+}
+
+test "case and spaces matter in a group" (sharing: Sharing) {
+  var survey = Survey("a 30 100; A 30 200; A 30 ?", within_five_years, :at_most(1), sharing)
+  survey.records[1][0] = :text("A ")
+  survey.groupings = [[0]]
+  expect last_reason(survey.fill()) == :no_donors
 }

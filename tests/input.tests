@@ -1,5 +1,5 @@
-import hotdeck { Problem, fill }
-import ./helpers { anything, by_first, records }
+import hotdeck { Problem, Sharing, fill }
+import ./helpers { Survey, anything, by_first, records, within_five_years }
 
 test "records of different sizes are refused" {
   expect fill(records("1 a; 2 b; 3"), by_first, anything) fails :wrong_size(2, 1, 2)
@@ -41,4 +41,11 @@ test "a list of reuse limits needs one for each record" {
 
   expect "{Problem.wrong_limit_count(count, 2)}"
     == "the list of reuse limits has size {count}, but the list of records has size 2"
+}
+
+test "records with no fields are complete, but can't be grouped by one" (sharing: Sharing) {
+  survey = Survey { records: [[], []], distance: within_five_years, limit: :at_most(1), sharing }
+  expect Survey { ..survey, groupings: [[]] }.fill() == [:complete([]), :complete([])]
+  expect Survey { ..survey, groupings: [[0]] }.fill() fails :unknown_field(0, 0)
+  expect "{Problem.unknown_field(0, 0)}" == "grouping 0 names field 0, which no record has"
 }

@@ -1,5 +1,5 @@
-import hotdeck { Filled, Unfilled, fill }
-import ./helpers { anything, by_first, donors, records }
+import hotdeck { Filled, Sharing, Unfilled, Value, fill }
+import ./helpers { Survey, anything, by_age, by_first, donors, records, summaries }
 
 test "every gap is filled from the nearest donor, and marked" {
   outcomes = fill(records("20 rents 100; 38 ? ?; 40 owns 300"), by_first, anything)
@@ -36,6 +36,13 @@ test "the distance can rule a donor out" {
 test "a record with nothing but gaps is filled, at any distance" {
   distance = each(0.0, -1.0, F64.infinity())
   expect donors(fill(records("? ?; 1 a"), (_, _) => distance, anything)) == [1]
+}
+
+fn minus_years_apart(record: [Value?], donor: [Value]) -> F64? { -(try by_age(record, donor)) }
+
+test "the most negative distance is the nearest" (sharing: Sharing) {
+  survey = Survey("A 30 100; A 40 200; A 31 ?", minus_years_apart, :at_most(1), sharing)
+  expect summaries(survey.fill()) == ["200 from 1, level 0, distance -9"]
 }
 
 test "no records give no outcomes" { expect fill([], by_first, anything).is_empty() }
