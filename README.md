@@ -197,4 +197,4 @@ A claim of your own can rely on `fill`'s, which are then proved again for your d
 - That an infinite distance and empty text are taken as described above, by examples.
 - That the example above prints what it shows, with sharing too, does what's said above with a choice, and fills any pattern of gaps (test/readme.sh).
 
-The times above were measured by hand, with test/large.stet, test/large_shared.stet, test/large_chosen.stet, test/crossing.stet and test/many_fields.stet, apart from the survey with three groupings. If the input is malformed in several ways, nothing checks which of them is reported.
+The times above were measured by hand, with test/large_first_come.stet, test/large_shared.stet, test/large_chosen.stet, test/crossing.stet and test/many_fields_in_a_minute.stet, apart from the survey with three groupings. If the input is malformed in several ways, nothing checks which of them is reported.

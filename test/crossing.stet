@@ -1,14 +1,11 @@
 // Shares out the donors of 100,000 people by town and then by job, and prints the times.
 
-import hotdeck { Sharing, Value }
+import hotdeck { Value }
 import random
+import ./surveys { age, town, try_survey }
 
-const town = 0
-const job = 1
-const age = 2
-
-data NotTheMost { filled: Size, most: Size }
-data TooSlow {}
+const job = 3
+const town_then_job: List<List<Size>> = [[town], [job]]
 
 // `young_gaps` is the percentage of those under 49 who lack an income. Half of all the people do.
 fn survey(groups: Size, young_gaps: Int) -> List<List<Value?>> {
@@ -19,7 +16,7 @@ fn survey(groups: Size, young_gaps: Int) -> List<List<Value?>> {
     pay: Value? = if rng.below(100) < chance { none } else { :number(F64(rng.below(90_000))) }
     home = rng.below(groups)
     work = rng.below(groups)
-    records.push([:text("town {home}"), :text("job {work}"), :number(F64(years)), pay])
+    records.push([:text("town {home}"), :number(F64(years)), pay, :text("job {work}")])
   }
 
   records
@@ -29,28 +26,14 @@ fn in_order_of_age(records: [List<Value?>]) -> List<List<Value?>> {
   records.sorted_by(record => if record[age] is some(:number(years)) { years } else { 0.0 })
 }
 
-fn within_five_years(record: [Value?], donor: [Value]) -> F64? {
-  some(some(:number(a))) = record.get(age) else return none
-  some(:number(b)) = donor.get(age) else return none
-  if (a - b).abs() <= 5 { (a - b).abs() } else { none }
-}
-
-// `most` is how many the plain breadth-first search filled.
-fn try_survey(title: Str, records: [List<Value?>], most: Size) {
-  for sharing in [Sharing.first_come, :fair(1)] {
-    start = Clock.monotonic()
-    outcomes =
-      hotdeck.fill(records, within_five_years, _ => true, [[town], [job]], :at_most(1), sharing)
-    time = Clock.monotonic() - start
-    filled = outcomes.count(outcome => outcome is :filled(_))
-    Console.print("{title}, {sharing}: filled {filled} in {time}")
-    if sharing is :fair(_) and filled != most { fail NotTheMost { filled, most } }
-    if time > 1m { fail TooSlow {} }
-  }
-}
-
+// Each `most` is what sharing fills, and it's proved that no way of giving out donors fills more.
 fn main() {
-  try_survey("more gaps among the young", survey(100, 60), 44_897)
-  try_survey("in order of age", in_order_of_age(survey(100, 50)), 49_779)
-  try_survey("in 2,000 towns and jobs", in_order_of_age(survey(2000, 50)), 49_751)
+  young = survey(100, 60)
+  try_survey("more gaps among the young", young, _ => true, town_then_job, most: 44_897)
+
+  sorted = in_order_of_age(survey(100, 50))
+  try_survey("in order of age", sorted, _ => true, town_then_job, most: 49_779)
+
+  scattered = in_order_of_age(survey(2000, 50))
+  try_survey("in 2,000 towns and jobs", scattered, _ => true, town_then_job, most: 49_751)
 }

@@ -3,9 +3,7 @@
 
 import hotdeck { Choice, Outcome, ReuseLimit, Value }
 import random
-
-const town = 0
-const age = 1
+import ./surveys { town, within_five_years }
 
 data NoneFilled {}
 data Redrawn { count: Int }
@@ -19,12 +17,6 @@ fn survey() -> List<List<Value?>> {
   }
 
   records
-}
-
-fn within_five_years(record: [Value?], donor: [Value]) -> F64? {
-  some(some(:number(a))) = record.get(age) else return none
-  some(:number(b)) = donor.get(age) else return none
-  if (a - b).abs() <= 5 { (a - b).abs() } else { none }
 }
 
 fn share(records: [List<Value?>], limit: ReuseLimit, choices: [Choice]) -> List<Outcome> {

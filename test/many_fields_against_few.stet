@@ -3,12 +3,9 @@
 
 import hotdeck { ReuseLimit, Sharing, Value }
 import random
+import ./surveys { income, spends_within_income, town, within_five_years }
 
-const town = 0
-const job = 1
-const age = 2
-const income = 3
-const spending = 4
+const job = 4
 
 // The right code takes one or two times as long, so this leaves room for a busy machine.
 const most_slowdown = 5
@@ -39,24 +36,14 @@ fn Shape.drawn(edit rng: random.Rng) -> Shape {
 fn Shape.survey(self, edit rng: random.Rng) -> List<List<Value?>> {
   var amounts = List.filled_by(3000, _ => rng.below(@top_spending))
   if @is_sorted { amounts.sort() }
-  amounts.map(spent => [
-    :text("town {rng.below(3)}"),
-    :text("job {rng.below(3)}"),
-    :number(F64(rng.below(@ages))),
-    if rng.below(100) < @gap_percent { none } else { :number(F64(rng.below(90_000))) },
-    :number(F64(spent)),
-  ])
-}
-
-fn within_five_years(record: [Value?], donor: [Value]) -> F64? {
-  some(some(:number(a))) = record.get(age) else return none
-  some(:number(b)) = donor.get(age) else return none
-  if (a - b).abs() <= 5 { (a - b).abs() } else { none }
-}
-
-fn spends_within_income(person: [Value]) -> Bool {
-  some(:number(spent)) = person.get(spending) else return false
-  person.get(income) is some(:number(pay)) and spent <= pay
+  amounts.map(spent => {
+    home = rng.below(3)
+    work = rng.below(3)
+    years = F64(rng.below(@ages))
+    has_gap = rng.below(100) < @gap_percent
+    pay: Value? = if has_gap { none } else { :number(F64(rng.below(90_000))) }
+    [:text("town {home}"), :number(years), pay, :number(F64(spent)), :text("job {work}")]
+  })
 }
 
 // The best of three runs.

@@ -1,5 +1,5 @@
-// Fills a large made-up survey, checks the outcomes and prints the time. The optional arguments are
-// the numbers of records and of towns.
+// Fills a large made-up survey by first come, in nested groups, checks the outcomes and prints the
+// time. The optional arguments are the numbers of records and of towns.
 
 import hotdeck { Outcome, Value }
 import random
