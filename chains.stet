@@ -2,7 +2,7 @@
 
 part of hotdeck
 
-// A record could take this donor. `previous` is the position of the move that wants the donor it
+// A record could take this donor. `previous` is the index of the move that wants the donor it
 // would give up, and is none for the stranded record, which has no donor. `depth` is the number of
 // moves that lead to this one.
 data Move { mover: Size, pick: Pick, previous: Size?, depth: Size }
@@ -102,7 +102,7 @@ fn Shares.make_moves(edit self, search: Search, last: Move) {
 
   @give(last.mover, last.pick)
   var next = last.previous
-  while next is some(position) {
+  while next is some(index) {
     invariant if next is some(i) {
       i < search.moves.size and every j in 0..=i {
         identical(@picks[search.moves[j].mover], (old @picks)[search.moves[j].mover])
@@ -118,7 +118,7 @@ fn Shares.make_moves(edit self, search: Search, last: Move) {
 
     decreases if next is some(i) { i + 1 } else { 0 }
 
-    move = search.moves[position]
+    move = search.moves[index]
     @assign(move.mover, move.pick)
     next = move.previous
   }
@@ -236,8 +236,8 @@ fn Shares.try_to_move(
     left = offers.filter(offered => @uses_left[offered.donor] > 0)
     best = @fairest(mover, left, is_valid)
     proof nearest_is_fair(self, best, left, mover, level, distance, is_valid)
-    if best is some(chosen) {
-      pick = Pick { donor: chosen.donor, level, distance: chosen.distance }
+    if best is some(winner) {
+      pick = Pick { donor: winner.donor, level, distance: winner.distance }
       return Move { mover, pick, previous: lead.previous, depth: lead.depth }
     }
 
@@ -269,10 +269,10 @@ fn Search.add_moves(
 
   ranks = offers.map(offered => (offered.distance, lot(seed, lead.mover, offered.donor)))
   order = ranks.sorted_indexes((a, b) => a < b)
-  for count, position in order {
+  for count, index in order {
     invariant every i in 0..order.size { @is_reached[offers[order[i]].donor] == (i < count) }
 
-    pick = Pick { donor: offers[position].donor, level, distance: offers[position].distance }
+    pick = Pick { donor: offers[index].donor, level, distance: offers[index].distance }
     @moves.push(Move { mover: lead.mover, pick, previous: lead.previous, depth: lead.depth })
     @is_reached[pick.donor] = true
   }

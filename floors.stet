@@ -24,8 +24,8 @@ fn raise_dead_ends(edit floors: [Size], moves: [Move], last: Move) {
   require moves.all(move => move.pick.donor < floors.size)
 
   var link = last
-  for position, move in reverse moves {
-    if link.previous == some(position) {
+  for index, move in reverse moves {
+    if link.previous == some(index) {
       link = move
     } else if move.depth >= link.depth {
       floors[move.pick.donor] = max(floors[move.pick.donor], last.depth - move.depth)

@@ -1,11 +1,14 @@
 // Fills the gaps in records with values from similar complete records, which are called donors.
 // Statisticians know this as nearest-neighbor hot-deck imputation.
+//
+// In all of the parts, `at` is a record's position, `donor` is a donor's, and `level` is a
+// grouping's. "Chosen" always means chosen by the caller.
 
 pub module
 
 must not panic
 
-part chains, choices, drafts, first_come, floors, groups, input, leads, search, sharing
+part chains, choices, drafts, first_come, floors, groups, input, leads, pool, sharing
 part lemmas, most_filled, rules, sharing_lemmas
 
 import random
@@ -42,7 +45,7 @@ pub data Filled {
   distance: F64,
 }
 
-// A record that no donor would do for, just as it was given.
+// A record whose gaps weren't filled, just as it was given.
 pub data Unfilled { values: List<Value?>, reason: Reason }
 
 pub type Reason = no_donors | all_rejected | used_up

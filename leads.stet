@@ -92,11 +92,11 @@ fn Search.add_leads(edit self, first: Size, source: Lead, shares: Shares) {
     if (old self).has_lead(at) { @has_lead(at) }
   }
 
-  claim every position in first..@moves.size { @has_leads_for(shares, position) }
+  claim every index in first..@moves.size { @has_leads_for(shares, index) }
   claim if first == @moves.size { @leads == old @leads }
 
-  for position in reverse first..@moves.size {
-    borrowers = shares.borrowers[@moves[position].pick.donor]
+  for index in reverse first..@moves.size {
+    borrowers = shares.borrowers[@moves[index].pick.donor]
     for place, mover in reverse borrowers {
       invariant @is_in_range(shares.pool) and @has_sound_leads(shares)
       invariant every i in place..borrowers.size {
@@ -104,12 +104,7 @@ fn Search.add_leads(edit self, first: Size, source: Lead, shares: Shares) {
       }
 
       if shares.is_chosen[mover] { continue }
-      @leads.push(Lead {
-        mover,
-        previous: position,
-        depth: source.depth + 1,
-        length: source.length,
-      })
+      @leads.push(Lead { mover, previous: index, depth: source.depth + 1, length: source.length })
     }
   }
 }

@@ -52,10 +52,10 @@ spec fn Pool.holds(self, records: [List<Value?>]) -> Bool {
 
 spec fn Pool.groupings(self) -> List<List<Size>> { @levels.map(groups => groups.fields) }
 
-proof fn lists_the_group(groups: Groups, records: [List<Value?>], position: Size) {
-  require groups.indexes(records) and are_sound(records) and position < records.size
+proof fn lists_the_group(groups: Groups, records: [List<Value?>], at: Size) {
+  require groups.indexes(records) and are_sound(records) and at < records.size
 
-  spec record = records[position]
+  spec record = records[at]
   claim every donor in groups.listed_for(record) {
     is_in_group(records, record, groups.fields, donor)
   }
@@ -108,14 +108,14 @@ spec fn Pool.is_nearest(
   candidates: [Candidate],
   is_valid: pure fn([Value]) -> Bool,
 ) -> Bool {
-  chosen = best
+  winner = best
     else return every other in candidates { not @would_pass(record, other.donor, is_valid) }
-  @would_pass(record, chosen.donor, is_valid)
-    and (any candidate in candidates { identical(candidate, chosen) })
+  @would_pass(record, winner.donor, is_valid)
+    and (any candidate in candidates { identical(candidate, winner) })
     and every other in candidates {
       if @would_pass(record, other.donor, is_valid) {
-        chosen.distance < other.distance
-          or (chosen.distance == other.distance and chosen.donor <= other.donor)
+        winner.distance < other.distance
+          or (winner.distance == other.distance and winner.donor <= other.donor)
       }
     }
 }
@@ -159,10 +159,14 @@ proof fn nan_met_counts(
 ) {
   require are_served_in_turn(records, groupings, reuse_limit, choices, earlier, distance, is_valid)
   require not has_choice(choices, earlier.size)
-  require uses_left.size == records.size and earlier.size <= 1 << 48
+  require uses_left.size == records.size
   require every donor in 0..records.size {
     (uses_left[donor] > 0) == reuse_limit.allows(donor, times_taken(earlier, choices, donor) + 1)
   }
+
+  // `earlier` is the List that `is_nan_that_counts` asks for. A lemma's lists can be of any size,
+  // but a real List has room for only this many items, so it's no limit on `fill`.
+  require earlier.size <= 1 << 48
 
   claim every donor in 0..records.size {
     if meets_nan(records, groupings, earlier.size, donor, uses_left, distance, is_valid) {

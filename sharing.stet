@@ -137,10 +137,10 @@ fn Shares.take_turns(
   proved require @is_fair(distance, is_valid)
   claim @is_fair(distance, is_valid) and @follows(old self)
   claim succeeds or fails :nan_distance(_, _)
-  claim if fails :nan_distance(seeker, donor) {
-    is_nan_in_group(@records, @pool.groupings(), seeker, donor, distance)
+  claim if fails :nan_distance(at, donor) {
+    is_nan_in_group(@records, @pool.groupings(), at, donor, distance)
       and @uses_left[donor] > 0
-      and not @is_chosen[seeker]
+      and not @is_chosen[at]
   }
 
   for level in 0..@pool.levels.size {
@@ -173,10 +173,11 @@ fn Shares.take_turn(
     fails :nan_distance(_, _)
   }
 
-  claim if fails :nan_distance(seeker, donor) {
-    is_nan_in_group(@records, @pool.groupings(), seeker, donor, distance)
+  claim if fails :nan_distance(reported, donor) {
+    reported == at
+      and is_nan_in_group(@records, @pool.groupings(), at, donor, distance)
       and @uses_left[donor] > 0
-      and not @is_chosen[seeker]
+      and not @is_chosen[at]
   }
 
   proof lists_the_offers(@pool, @records, at, level, distance, is_valid)
@@ -185,8 +186,8 @@ fn Shares.take_turn(
   candidates = @pool.candidates(at, record, group, @uses_left, distance)
   best = @fairest(at, candidates, is_valid)
   proof nearest_is_fair(self, best, candidates, at, level, distance, is_valid)
-  chosen = best else return
-  @give(at, Pick { donor: chosen.donor, level, distance: chosen.distance })
+  winner = best else return
+  @give(at, Pick { donor: winner.donor, level, distance: winner.distance })
 }
 
 fn Shares.is_unfilled(self, at: Size) -> Bool {
@@ -246,7 +247,7 @@ fn Shares.fairest(
   require candidates.all(candidate => is_donor(@pool.donors, candidate.donor, @pool.width))
   proved require every candidate in candidates { not candidate.distance.is_nan() }
   proved require are_in_order(candidates)
-  claim if result is some(chosen) { candidates.any(candidate => candidate.donor == chosen.donor) }
+  claim if result is some(found) { candidates.any(candidate => candidate.donor == found.donor) }
   claim @pool.is_among_nearest(result, @records[at], candidates, is_valid)
 
   record = @records[at]

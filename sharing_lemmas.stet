@@ -136,11 +136,11 @@ spec fn Shares.is_dead_end(
 
 // The mover is the stranded record, or holds the donor that the previous move wants.
 spec fn Search.displaces(self, mover: Size, previous: Size?, picks: [Pick?]) -> Bool {
-  position = previous else return mover == @stranded
-  position < @moves.size
+  index = previous else return mover == @stranded
+  index < @moves.size
     and mover < picks.size
     and picks[mover] is some(held)
-    and held.donor == @moves[position].pick.donor
+    and held.donor == @moves[index].pick.donor
 }
 
 // Each move follows from an earlier one.
@@ -240,16 +240,16 @@ spec fn Search.has_sound_leads(self, shares: Shares) -> Bool {
   }
 }
 
-// The record may move, and holds the donor that the move at this position wants.
-spec fn Search.would_displace(self, shares: Shares, position: Int, at: Int) -> Bool {
+// The record may move, and holds the donor that the move at this index wants.
+spec fn Search.would_displace(self, shares: Shares, index: Int, at: Int) -> Bool {
   shares.picks[at] is some(held)
-    and held.donor == @moves[position].pick.donor
+    and held.donor == @moves[index].pick.donor
     and not shares.is_chosen[at]
 }
 
-spec fn Search.has_leads_for(self, shares: Shares, position: Int) -> Bool {
+spec fn Search.has_leads_for(self, shares: Shares, index: Int) -> Bool {
   every at in 0..shares.picks.size {
-    if @would_displace(shares, position, at) { @has_lead(at) }
+    if @would_displace(shares, index, at) { @has_lead(at) }
   }
 }
 
@@ -257,11 +257,11 @@ spec fn Search.has_leads_for(self, shares: Shares, position: Int) -> Bool {
 spec fn Search.keeps_up_with(self, before: Search, shares: Shares) -> Bool {
   (every at: Size {
     if before.has_lead(at) { @has_lead(at) }
-  }) and every position in before.moves.size..@moves.size { @has_leads_for(shares, position) }
+  }) and every index in before.moves.size..@moves.size { @has_leads_for(shares, index) }
 }
 
 spec fn Search.has_met(self, shares: Shares, at: Int) -> Bool {
-  at == @stranded or any position in 0..@moves.size { @would_displace(shares, position, at) }
+  at == @stranded or any index in 0..@moves.size { @would_displace(shares, index, at) }
 }
 
 // Each record that the search has met still has a lead, or else no donor left to reach.
@@ -360,12 +360,12 @@ spec fn Pool.is_among_nearest(
   candidates: [Candidate],
   is_valid: pure fn([Value]) -> Bool,
 ) -> Bool {
-  chosen = best
+  winner = best
     else return every other in candidates { not @would_pass(record, other.donor, is_valid) }
-  @would_pass(record, chosen.donor, is_valid)
-    and (any candidate in candidates { identical(candidate, chosen) })
+  @would_pass(record, winner.donor, is_valid)
+    and (any candidate in candidates { identical(candidate, winner) })
     and every other in candidates {
-      if @would_pass(record, other.donor, is_valid) { chosen.distance <= other.distance }
+      if @would_pass(record, other.donor, is_valid) { winner.distance <= other.distance }
     }
 }
 
@@ -381,12 +381,12 @@ proof fn nearest_is_fair(
   require shares.are_left(candidates, at, level, distance, is_valid)
   require shares.pool.has_none_left(shares.records, shares.uses_left, at, level, distance, is_valid)
   require shares.pool.is_among_nearest(best, shares.records[at], candidates, is_valid)
-  claim if best is some(chosen) {
+  claim if best is some(winner) {
     shares.pool.is_fair_pick(
       shares.records,
       shares.uses_left,
       at,
-      Pick { donor: chosen.donor, level, distance: chosen.distance },
+      Pick { donor: winner.donor, level, distance: winner.distance },
       distance,
       is_valid,
     )

@@ -1,4 +1,4 @@
-// Finding a record's donor.
+// The donors, and how both first come and sharing measure a record against them.
 
 part of hotdeck
 
@@ -11,9 +11,10 @@ type Pool { width: Size, donors: List<List<Value>?>, levels: List<Groups> }
       groups => groups.members.all(group => group.all(donor => is_donor(donors, donor, width)))
     )
 
+// A donor that the distance doesn't rule out for a record.
 data Candidate { donor: Size, distance: F64 }
 
-// The donor that's chosen for a record.
+// The donor that a record gets, whether by a choice, at a turn or in a chain.
 data Pick { donor: Size, level: Size, distance: F64 }
 
 fn Pool.new(records: [List<Value?>], groupings: [List<Size>]) -> Pool {
@@ -41,8 +42,8 @@ fn complete_values(record: [Value?]) -> List<Value>? {
   values
 }
 
-fn is_donor(donors: [List<Value>?], position: Size, width: Size) -> Bool {
-  position < donors.size and donors[position] is some(values) and values.size == width
+fn is_donor(donors: [List<Value>?], donor: Size, width: Size) -> Bool {
+  donor < donors.size and donors[donor] is some(values) and values.size == width
 }
 
 fn Pool.are_donors(self, picks: [Pick?]) -> Bool {
@@ -59,12 +60,12 @@ fn Pool.values_of(self, donor: Size) -> [Value] {
 fn Pool.outcome_for(
   self,
   records: [List<Value?>],
-  position: Size,
+  at: Size,
   uses_left: [Size],
   distance: pure fn([Value?], [Value]) -> F64?,
   is_valid: pure fn([Value]) -> Bool,
 ) -> Outcome fails Problem {
-  require position < records.size and records[position].size == @width
+  require at < records.size and records[at].size == @width
   require uses_left.size == records.size and @donors.size == records.size
   proved require @holds(records) and are_sound(records)
   claim if succeeds and result is :filled(filled) {
@@ -72,32 +73,32 @@ fn Pool.outcome_for(
   }
 
   claim succeeds or fails :nan_distance(_, _)
-  claim if fails :nan_distance(at, donor) {
-    at == position and meets_nan(records, @groupings(), at, donor, uses_left, distance, is_valid)
+  claim if fails :nan_distance(reported, donor) {
+    reported == at and meets_nan(records, @groupings(), at, donor, uses_left, distance, is_valid)
   }
 
-  claim if succeeds { is_faithful(records, records[position], result) }
+  claim if succeeds { is_faithful(records, records[at], result) }
   claim if succeeds and result is :filled(filled) { is_valid(filled.values) }
 
   claim if succeeds {
-    is_as_reported(records, @groupings(), records[position], result, distance, is_valid)
+    is_as_reported(records, @groupings(), records[at], result, distance, is_valid)
   }
 
   claim if succeeds {
     every donor in 0..records.size {
       if uses_left[donor] > 0 {
-        is_no_better(records, @groupings(), records[position], donor, result, distance, is_valid)
-          and hides_no_nan(records, @groupings(), records[position], donor, result, distance)
+        is_no_better(records, @groupings(), records[at], donor, result, distance, is_valid)
+          and hides_no_nan(records, @groupings(), records[at], donor, result, distance)
       }
     }
   }
 
   claim if succeeds and result is :unfilled(unfilled) {
-    unfilled.reason.is_true_of(records, @groupings(), records[position], distance, is_valid)
+    unfilled.reason.is_true_of(records, @groupings(), records[at], distance, is_valid)
   }
 
-  if @donors[position] is some(values) { return :complete(values) }
-  record = records[position]
+  if @donors[at] is some(values) { return :complete(values) }
+  record = records[at]
   for level, groups in @levels {
     invariant every earlier in 0..level {
       every donor in 0..records.size {
@@ -108,8 +109,8 @@ fn Pool.outcome_for(
       }
     }
 
-    proof lists_the_group(groups, records, position)
-    candidates = @candidates(position, record, groups.donors_for(record), uses_left, distance)
+    proof lists_the_group(groups, records, at)
+    candidates = @candidates(at, record, groups.donors_for(record), uses_left, distance)
     prove every donor in 0..records.size {
       if uses_left[donor] > 0
           and is_in_group(records, record, groups.fields, donor)
@@ -120,8 +121,8 @@ fn Pool.outcome_for(
       }
     }
 
-    chosen = @nearest_passing(record, candidates, is_valid) else continue
-    pick = Pick { donor: chosen.donor, level, distance: chosen.distance }
+    best = @nearest_passing(record, candidates, is_valid) else continue
+    pick = Pick { donor: best.donor, level, distance: best.distance }
     return :filled(@filled_from(record, pick))
   }
 
@@ -131,7 +132,7 @@ fn Pool.outcome_for(
         == is_in_group(records, record, @groupings()[level], donor)
     }
   } by {
-    lists_the_group(@levels[level], records, position)
+    lists_the_group(@levels[level], records, at)
   }
 
   :unfilled(Unfilled {
@@ -154,7 +155,7 @@ fn Pool.filled_from(self, record: [Value?], pick: Pick) -> Filled {
 }
 
 // Only the used-up donors are tried, since the search has rejected all the others. None of them can
-// be chosen, so a NaN distance doesn't fail the call. It only means that the donor wouldn't do.
+// be picked, so a NaN distance doesn't fail the call. It only means that the donor wouldn't do.
 fn Pool.why_unfilled(
   self,
   record: [Value?],
@@ -187,7 +188,7 @@ fn Pool.why_unfilled(
 
 fn Pool.candidates(
   self,
-  position: Size,
+  at: Size,
   record: [Value?],
   group: [Size],
   uses_left: [Size],
@@ -201,8 +202,8 @@ fn Pool.candidates(
   }
 
   claim succeeds or fails :nan_distance(_, _)
-  claim if fails :nan_distance(at, donor) {
-    at == position and group.has(donor) and @is_left_at_nan(record, donor, uses_left, distance)
+  claim if fails :nan_distance(reported, donor) {
+    reported == at and group.has(donor) and @is_left_at_nan(record, donor, uses_left, distance)
   }
 
   claim if succeeds {
@@ -233,7 +234,7 @@ fn Pool.candidates(
   var candidates = List<Candidate>()
   for donor in group {
     if uses_left[donor] == 0 { continue }
-    measured = @measure(position, record, donor, distance) else continue
+    measured = @measure(at, record, donor, distance) else continue
     candidates.push(Candidate { donor, distance: measured })
   }
 
@@ -242,7 +243,7 @@ fn Pool.candidates(
 
 fn Pool.measure(
   self,
-  position: Size,
+  at: Size,
   record: [Value?],
   donor: Size,
   distance: pure fn([Value?], [Value]) -> F64?,
@@ -251,8 +252,8 @@ fn Pool.measure(
 
   measured = try distance(record, @values_of(donor))
 
-  // NaN is neither nearer nor farther than anything, so any choice would be arbitrary.
-  if measured.is_nan() { fail :nan_distance(position, donor) }
+  // NaN is neither nearer nor farther than anything, so any pick would be arbitrary.
+  if measured.is_nan() { fail :nan_distance(at, donor) }
   measured
 }
 
@@ -266,7 +267,7 @@ fn Pool.nearest_passing(
   require candidates.all(candidate => is_donor(@donors, candidate.donor, record.size))
   proved require every candidate in candidates { not candidate.distance.is_nan() }
   proved require are_in_order(candidates)
-  claim if result is some(chosen) { candidates.any(candidate => candidate.donor == chosen.donor) }
+  claim if result is some(found) { candidates.any(candidate => candidate.donor == found.donor) }
   claim @is_nearest(result, record, candidates, is_valid)
 
   // The nearest of all usually passes. Trying it first saves checking a filled record
