@@ -237,7 +237,7 @@ fn Shares.try_to_move(
     best = @fairest(mover, left, is_valid)
     proof nearest_is_fair(self, best, left, mover, level, distance, is_valid)
     if best is some(winner) {
-      pick = Pick { donor: winner.donor, level, distance: winner.distance }
+      pick = winner.picked_at(level)
       return Move { mover, pick, previous: lead.previous, depth: lead.depth }
     }
 
@@ -272,7 +272,7 @@ fn Search.add_moves(
   for count, index in order {
     invariant every i in 0..order.size { @is_reached[offers[order[i]].donor] == (i < count) }
 
-    pick = Pick { donor: offers[index].donor, level, distance: offers[index].distance }
+    pick = offers[index].picked_at(level)
     @moves.push(Move { mover: lead.mover, pick, previous: lead.previous, depth: lead.depth })
     @is_reached[pick.donor] = true
   }
@@ -319,8 +319,7 @@ fn Shares.offers(
     }
 
     if is_reached[donor] { continue }
-    measured = distance(record, @pool.values_of(donor)) else continue
-    if measured.is_nan() or not draft.passes_with(@pool.values_of(donor), is_valid) { continue }
+    measured = draft.offer_from(@pool.values_of(donor), distance, is_valid) else continue
     offers.push(Candidate { donor, distance: measured })
   }
 

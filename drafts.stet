@@ -29,3 +29,24 @@ fn Draft.passes_with(edit self, donor: [Value], is_valid: pure fn([Value]) -> Bo
   for field in @gaps { @values[field] = donor[field] }
   is_valid(@values)
 }
+
+// Returns the distance to the donor if it would do. Here a NaN only means that it wouldn't.
+fn Draft.offer_from(
+  edit self,
+  donor: [Value],
+  distance: pure fn([Value?], [Value]) -> F64?,
+  is_valid: pure fn([Value]) -> Bool,
+) -> F64? {
+  require donor.size == @record.size
+  claim if is_valid(as_filled(@record, donor))
+      and distance(@record, donor) is some(offered)
+      and not offered.is_nan() {
+    identical(result, some(offered))
+  } else {
+    result is none
+  }
+
+  measured = try distance(@record, donor)
+  if measured.is_nan() or not @passes_with(donor, is_valid) { return none }
+  measured
+}

@@ -38,7 +38,7 @@ fn serve_in_order(
 
   claim if succeeds {
     result.size == records.size and every at in 0..records.size {
-      is_true_outcome(records, groupings, records[at], result[at], distance, is_valid)
+      is_sound_outcome(records, groupings, records[at], result[at], distance, is_valid)
     }
   }
 
@@ -48,10 +48,7 @@ fn serve_in_order(
 
   claim if succeeds {
     every at in 0..records.size {
-      if chosen[at] is some(pick) {
-        result[at].is_from(pick.donor)
-          and is_at_first_level(records, groupings, records[at], result[at])
-      }
+      if chosen[at] is some(pick) { result[at].is_from(pick.donor) }
     }
   }
 
@@ -76,14 +73,11 @@ fn serve_in_order(
     }
 
     invariant every i in 0..at {
-      if chosen[i] is some(pick) {
-        outcomes[i].is_from(pick.donor)
-          and is_at_first_level(records, groupings, records[i], outcomes[i])
-      }
+      if chosen[i] is some(pick) { outcomes[i].is_from(pick.donor) }
     }
 
     invariant every i in 0..at {
-      is_true_outcome(records, groupings, records[i], outcomes[i], distance, is_valid)
+      is_sound_outcome(records, groupings, records[i], outcomes[i], distance, is_valid)
     }
 
     // Each record is judged by the donors that were left at its turn, which later turns don't
@@ -98,20 +92,84 @@ fn serve_in_order(
       }
     }
 
-    if chosen[at] is some(pick) {
-      outcome = Outcome.filled(pool.filled_from(records[at], pick))
-      prove is_sound_outcome(records, groupings, records[at], outcome, distance, is_valid)
-      outcomes.push(outcome)
-      continue
+    var held = chosen[at]
+    if held is none and pool.donors[at] is none {
+      proof nan_met_counts(
+        records, groupings, reuse_limit, choices, outcomes, uses_left, distance, is_valid,
+      )
+      held = pool.first_come_pick(records, at, uses_left, distance, is_valid)
+      if held is some(pick) { uses_left[pick.donor] -= 1 }
     }
 
-    proof nan_met_counts(
-      records, groupings, reuse_limit, choices, outcomes, uses_left, distance, is_valid,
-    )
-    outcome = pool.outcome_for(records, at, uses_left, distance, is_valid)
-    if outcome is :filled(filled) { uses_left[filled.donor] -= 1 }
-    outcomes.push(outcome)
+    outcomes.push(pool.outcome_for(records, at, held, uses_left, distance, is_valid))
   }
 
   outcomes
+}
+
+// A record's turn. It gets the nearest donor that would do and has a use left, from the first of
+// its groups that has one.
+fn Pool.first_come_pick(
+  self,
+  records: [List<Value?>],
+  at: Size,
+  uses_left: [Size],
+  distance: pure fn([Value?], [Value]) -> F64?,
+  is_valid: pure fn([Value]) -> Bool,
+) -> Pick? fails Problem {
+  require at < records.size and records[at].size == @width
+  require uses_left.size == records.size and @donors.size == records.size
+  proved require @holds(records) and are_sound(records) and has_gap(records[at])
+  claim if succeeds and result is some(pick) {
+    is_donor(@donors, pick.donor, @width) and uses_left[pick.donor] > 0
+  }
+
+  claim succeeds or fails :nan_distance(_, _)
+  claim if fails :nan_distance(reported, donor) {
+    reported == at and meets_nan(records, @groupings(), at, donor, uses_left, distance, is_valid)
+  }
+
+  claim if succeeds {
+    if result is some(pick) {
+      @is_sound_pick(records, at, pick, distance, is_valid)
+    } else {
+      @has_none_left(records, uses_left, at, @levels.size, distance, is_valid)
+    }
+  }
+
+  claim if succeeds {
+    every donor in 0..records.size {
+      if uses_left[donor] > 0 {
+        is_not_overlooked(records, @groupings(), records[at], donor, result, distance, is_valid)
+      }
+    }
+  }
+
+  record = records[at]
+  for level, groups in @levels {
+    invariant every earlier in 0..level {
+      every donor in 0..records.size {
+        if uses_left[donor] > 0 and is_in_group(records, record, @groupings()[earlier], donor) {
+          offer(record, records[donor], distance, is_valid) is none
+            and not is_nan_away(record, records[donor], distance)
+        }
+      }
+    }
+
+    proof lists_the_group(groups, records, at)
+    candidates = @candidates(at, record, groups.donors_for(record), uses_left, distance)
+    prove every donor in 0..records.size {
+      if uses_left[donor] > 0
+          and is_in_group(records, record, groups.fields, donor)
+          and offer(record, records[donor], distance, is_valid) is some(offered) {
+        @would_pass(record, donor, is_valid) and any candidate in candidates {
+          candidate.donor == donor and candidate.distance == offered
+        }
+      }
+    }
+
+    if @nearest_passing(record, candidates, is_valid) is some(best) { return best.picked_at(level) }
+  }
+
+  none
 }

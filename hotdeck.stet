@@ -8,7 +8,7 @@ pub module
 
 must not panic
 
-part chains, choices, drafts, first_come, floors, groups, input, leads, pool, sharing
+part chains, choices, drafts, first_come, floors, groups, input, leads, outcomes, pool, sharing
 part lemmas, most_filled, rules, sharing_lemmas
 
 import random

@@ -120,6 +120,32 @@ spec fn Pool.is_nearest(
     }
 }
 
+// In each group that the record's turn reached, the distance to the donor isn't NaN, and if the
+// donor would do, the pick is at least as good. That gives `hides_no_nan` and `is_no_better`.
+spec fn is_not_overlooked(
+  records: [List<Value?>],
+  groupings: [List<Size>],
+  record: [Value?],
+  donor: Int,
+  held: Pick?,
+  distance: pure fn([Value?], [Value]) -> F64?,
+  is_valid: pure fn([Value]) -> Bool,
+) -> Bool {
+  every level in 0..groupings.size {
+    if is_in_group(records, record, groupings[level], donor)
+        and not (held is some(earlier) and earlier.level < level) {
+      not is_nan_away(record, records[donor], distance)
+        and if offer(record, records[donor], distance, is_valid) is some(offered) {
+          held is some(pick)
+            and pick.level == level
+            and (pick.distance < offered or (pick.distance == offered and pick.donor <= donor))
+        } else {
+          true
+        }
+    }
+  }
+}
+
 // Like `is_nan_that_counts`, but in terms of the uses left, and not the earlier outcomes.
 spec fn meets_nan(
   records: [List<Value?>],
@@ -232,7 +258,7 @@ proof fn counts_reserved(picks: [Pick?], choices: [Choice], start: Int, donor: I
 }
 
 // What `fill` claims of each outcome by itself.
-spec fn is_true_outcome(
+spec fn is_sound_outcome(
   records: [List<Value?>],
   groupings: [List<Size>],
   record: [Value?],
@@ -242,6 +268,7 @@ spec fn is_true_outcome(
 ) -> Bool {
   is_faithful(records, record, outcome)
     and is_as_reported(records, groupings, record, outcome, distance, is_valid)
+    and is_at_first_level(records, groupings, record, outcome)
     and match outcome {
       :complete(_) => true
       :filled(filled) => is_valid(filled.values)

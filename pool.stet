@@ -17,6 +17,12 @@ data Candidate { donor: Size, distance: F64 }
 // The donor that a record gets, whether by a choice, at a turn or in a chain.
 data Pick { donor: Size, level: Size, distance: F64 }
 
+fn Candidate.picked_at(self, level: Size) -> Pick {
+  claim result.donor == @donor
+
+  Pick { donor: @donor, level, distance: @distance }
+}
+
 fn Pool.new(records: [List<Value?>], groupings: [List<Size>]) -> Pool {
   require records.all(record => record.size == records[0].size)
   require records.is_empty()
@@ -55,135 +61,6 @@ fn Pool.values_of(self, donor: Size) -> [Value] {
   claim @donors[donor] is some(values) and result.size == values.size
 
   @donors[donor] else never
-}
-
-fn Pool.outcome_for(
-  self,
-  records: [List<Value?>],
-  at: Size,
-  uses_left: [Size],
-  distance: pure fn([Value?], [Value]) -> F64?,
-  is_valid: pure fn([Value]) -> Bool,
-) -> Outcome fails Problem {
-  require at < records.size and records[at].size == @width
-  require uses_left.size == records.size and @donors.size == records.size
-  proved require @holds(records) and are_sound(records)
-  claim if succeeds and result is :filled(filled) {
-    filled.donor < uses_left.size and uses_left[filled.donor] > 0
-  }
-
-  claim succeeds or fails :nan_distance(_, _)
-  claim if fails :nan_distance(reported, donor) {
-    reported == at and meets_nan(records, @groupings(), at, donor, uses_left, distance, is_valid)
-  }
-
-  claim if succeeds { is_faithful(records, records[at], result) }
-  claim if succeeds and result is :filled(filled) { is_valid(filled.values) }
-
-  claim if succeeds {
-    is_as_reported(records, @groupings(), records[at], result, distance, is_valid)
-  }
-
-  claim if succeeds {
-    every donor in 0..records.size {
-      if uses_left[donor] > 0 {
-        is_no_better(records, @groupings(), records[at], donor, result, distance, is_valid)
-          and hides_no_nan(records, @groupings(), records[at], donor, result, distance)
-      }
-    }
-  }
-
-  claim if succeeds and result is :unfilled(unfilled) {
-    unfilled.reason.is_true_of(records, @groupings(), records[at], distance, is_valid)
-  }
-
-  if @donors[at] is some(values) { return :complete(values) }
-  record = records[at]
-  for level, groups in @levels {
-    invariant every earlier in 0..level {
-      every donor in 0..records.size {
-        if uses_left[donor] > 0 and is_in_group(records, record, @groupings()[earlier], donor) {
-          offer(record, records[donor], distance, is_valid) is none
-            and not is_nan_away(record, records[donor], distance)
-        }
-      }
-    }
-
-    proof lists_the_group(groups, records, at)
-    candidates = @candidates(at, record, groups.donors_for(record), uses_left, distance)
-    prove every donor in 0..records.size {
-      if uses_left[donor] > 0
-          and is_in_group(records, record, groups.fields, donor)
-          and offer(record, records[donor], distance, is_valid) is some(offered) {
-        @would_pass(record, donor, is_valid) and any candidate in candidates {
-          candidate.donor == donor and candidate.distance == offered
-        }
-      }
-    }
-
-    best = @nearest_passing(record, candidates, is_valid) else continue
-    pick = Pick { donor: best.donor, level, distance: best.distance }
-    return :filled(@filled_from(record, pick))
-  }
-
-  prove every level in 0..@levels.size {
-    every donor in 0..records.size {
-      @levels[level].listed_for(record).has(donor)
-        == is_in_group(records, record, @groupings()[level], donor)
-    }
-  } by {
-    lists_the_group(@levels[level], records, at)
-  }
-
-  :unfilled(Unfilled {
-    values: record,
-    reason: @why_unfilled(record, uses_left, distance, is_valid),
-  })
-}
-
-fn Pool.filled_from(self, record: [Value?], pick: Pick) -> Filled {
-  require is_donor(@donors, pick.donor, record.size)
-  claim result.donor == pick.donor
-
-  Filled {
-    values: merged(record, @values_of(pick.donor)),
-    is_borrowed: record.map(value => value is none),
-    donor: pick.donor,
-    level: pick.level,
-    distance: pick.distance,
-  }
-}
-
-// Only the used-up donors are tried, since the search has rejected all the others. None of them can
-// be picked, so a NaN distance doesn't fail the call. It only means that the donor wouldn't do.
-fn Pool.why_unfilled(
-  self,
-  record: [Value?],
-  uses_left: [Size],
-  distance: pure fn([Value?], [Value]) -> F64?,
-  is_valid: pure fn([Value]) -> Bool,
-) -> Reason {
-  require record.size == @width and uses_left.size == @donors.size and not @donors.is_empty()
-  claim (result is :no_donors) == every groups in @levels { groups.listed_for(record).size == 0 }
-  claim (result is :used_up) == any groups in @levels {
-    any donor in groups.listed_for(record) {
-      uses_left.get(donor) == some(0) and @would_lend(record, donor, distance, is_valid)
-    }
-  }
-
-  var reason = Reason.no_donors, draft = Draft.new(record)
-  for groups in @levels {
-    for donor in groups.donors_for(record) {
-      reason = :all_rejected
-      if uses_left[donor] > 0 { continue }
-      measured = distance(record, @values_of(donor)) else continue
-      if not measured.is_nan() and draft.passes_with(@values_of(donor), is_valid) {
-        return :used_up
-      }
-    }
-  }
-
-  reason
 }
 
 fn Pool.candidates(

@@ -186,8 +186,7 @@ fn Shares.take_turn(
   candidates = @pool.candidates(at, record, group, @uses_left, distance)
   best = @fairest(at, candidates, is_valid)
   proof nearest_is_fair(self, best, candidates, at, level, distance, is_valid)
-  winner = best else return
-  @give(at, Pick { donor: winner.donor, level, distance: winner.distance })
+  if best is some(winner) { @give(at, winner.picked_at(level)) }
 }
 
 fn Shares.is_unfilled(self, at: Size) -> Bool {
@@ -294,47 +293,8 @@ fn Shares.outcomes(
       times_used(outcomes, donor) == times_picked(@picks[..at], donor)
     }
 
-    outcomes.push(@outcome_for(at, distance, is_valid))
+    outcomes.push(@pool.outcome_for(@records, at, @picks[at], @uses_left, distance, is_valid))
   }
 
   outcomes
-}
-
-fn Shares.outcome_for(
-  self,
-  at: Size,
-  distance: pure fn([Value?], [Value]) -> F64?,
-  is_valid: pure fn([Value]) -> Bool,
-) -> Outcome {
-  require at < @records.size
-  proved require @is_fair(distance, is_valid)
-    and @has_offered(@pool.levels.size, 0, distance, is_valid)
-  claim result.shows(@picks[at])
-  claim is_sound_outcome(@records, @pool.groupings(), @records[at], result, distance, is_valid)
-
-  if @pool.donors[at] is some(values) { return :complete(values) }
-  record = @records[at]
-  if @picks[at] is some(pick) { return :filled(@pool.filled_from(record, pick)) }
-  prove every level in 0..@pool.levels.size {
-    every donor in 0..@records.size {
-      @pool.levels[level].listed_for(record).has(donor)
-        == is_in_group(@records, record, @pool.groupings()[level], donor)
-    }
-  } by {
-    lists_the_group(@pool.levels[level], @records, at)
-  }
-
-  prove every level in 0..@pool.levels.size {
-    every donor in 0..@records.size {
-      if @pool.levels[level].listed_for(record).has(donor)
-          and @pool.would_lend(record, donor, distance, is_valid) {
-        @uses_left[donor] == 0
-      }
-    }
-  } by {
-    lists_the_offers(@pool, @records, at, level, distance, is_valid)
-  }
-
-  reason = @pool.why_unfilled(record, @uses_left, distance, is_valid)
-  :unfilled(Unfilled { values: record, reason })
 }

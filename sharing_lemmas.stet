@@ -386,7 +386,7 @@ proof fn nearest_is_fair(
       shares.records,
       shares.uses_left,
       at,
-      Pick { donor: winner.donor, level, distance: winner.distance },
+      winner.picked_at(level),
       distance,
       is_valid,
     )
@@ -401,17 +401,4 @@ spec fn Outcome.shows(self, held: Pick?) -> Bool {
     and filled.donor == pick.donor
     and filled.level == pick.level
     and identical(filled.distance, pick.distance)
-}
-
-// What `fill` claims of each outcome by itself, with sharing.
-spec fn is_sound_outcome(
-  records: [List<Value?>],
-  groupings: [List<Size>],
-  record: [Value?],
-  outcome: Outcome,
-  distance: pure fn([Value?], [Value]) -> F64?,
-  is_valid: pure fn([Value]) -> Bool,
-) -> Bool {
-  is_true_outcome(records, groupings, record, outcome, distance, is_valid)
-    and is_at_first_level(records, groupings, record, outcome)
 }
