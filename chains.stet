@@ -7,86 +7,100 @@ part of hotdeck
 // moves that lead to this one.
 data Move { mover: Size, pick: Pick, previous: Size?, depth: Size }
 
+// What the searches know about a donor.
+type Mark =
+  | open     // This search hasn't come to it.
+  | reached  // It's used up, and this search has a move to it.
+  | stuck    // It's used up, and an earlier search showed that no chain can free it.
+
 // `moves` has one move to each donor that this search has reached, all of which are used up.
 type Search {
   stranded: Size,
   moves: List<Move> = [],
   leads: List<Lead> = [],      // These all have the shortest length, and the last is next.
   postponed: List<Lead> = [],  // These are longer.
-  is_reached: List<Bool>,
-  is_dead: ProofOnly<List<Bool>>,  // What `is_reached` was when it began.
+  marks: List<Mark>,
 }
 
-// Returns the donors that no chain can free, which are the proof that no more can be filled.
+// Returns which donors are stuck, which is the proof that no more records can be filled.
 fn Shares.fill_stranded(
   edit self,
   distance: pure fn([Value?], [Value]) -> F64?,
   is_valid: pure fn([Value]) -> Bool,
-) -> ProofOnly<List<Bool>> {
+) -> ProofOnly<List<Mark>> {
   proved require @is_fair(distance, is_valid)
   claim @is_fair(distance, is_valid) and @follows(old self)
-  claim @is_dead_end(result, @records.size, distance, is_valid)
+  claim @are_stuck(result, @records.size, distance, is_valid)
 
-  var is_reached = List.filled(@records.size, false), floors = List.filled(@records.size, Size(0))
+  var marks = List.filled(@records.size, Mark.open), floors = List.filled(@records.size, Size(0))
   for at in 0..@records.size {
-    invariant is_reached.size == @records.size and floors.size == @records.size
+    invariant marks.size == @records.size and floors.size == @records.size
     invariant @is_fair(distance, is_valid) and @follows(old self)
-    invariant @is_dead_end(is_reached, at, distance, is_valid)
+    invariant @are_stuck(marks, at, distance, is_valid)
 
     if @is_unfilled(at) {
-      is_reached = @fill_by_chain(at, is_reached, edit floors, distance, is_valid)
+      marks = @fill_by_chain(at, marks, edit floors, distance, is_valid)
     }
   }
 
-  proof_only(is_reached)
+  proof_only(marks)
 }
 
-// If a search finds no chain, no later one can go through the donors that it reached. Those stay
-// marked in the result, or else each record that can't be filled would search them all again.
+// Fills the record if any chain can, and returns the marks for the next one.
 fn Shares.fill_by_chain(
   edit self,
   stranded: Size,
-  take is_reached: List<Bool>,
+  take marks: List<Mark>,
   edit floors: [Size],
   distance: pure fn([Value?], [Value]) -> F64?,
   is_valid: pure fn([Value]) -> Bool,
-) -> List<Bool> {
-  require stranded < @records.size and is_reached.size == @records.size
+) -> List<Mark> {
+  require stranded < @records.size and marks.size == @records.size
   require floors.size == @records.size
   proved require @is_unfilled(stranded) and @is_fair(distance, is_valid)
-  proved require @is_dead_end(is_reached, stranded, distance, is_valid)
+  proved require @are_stuck(marks, stranded, distance, is_valid)
   claim result.size == @records.size
   claim @is_fair(distance, is_valid) and @follows(old self)
-  claim @is_dead_end(result, stranded + 1, distance, is_valid)
+  claim @are_stuck(result, stranded + 1, distance, is_valid)
 
-  var search = Search { stranded, is_dead: proof_only(is_reached), is_reached }
-  shortest = @find_chain(edit search, floors, distance, is_valid) else return search.is_reached
-  raise_to_shortest(edit floors, search.moves, shortest)
-  search.unmark()
+  var first = Search { stranded, marks }
+  shortest = @find_chain(edit first, floors, distance, is_valid) else return first.end(:stuck)
+  raise_to_shortest(edit floors, first.moves, shortest)
+  spec tried = first
 
-  // With those floors, the second search only tries chains that short, and so meets the best first.
-  search = Search { stranded, is_dead: search.is_dead, is_reached: take search.is_reached }
-  if @find_chain(edit search, floors, distance, is_valid) is some(last) {
-    raise_dead_ends(edit floors, search.moves, last)
-    @make_moves(search, last)
-    search.unmark()
+  // The second search can't fail, since floors only change the order of the same moves. It has an
+  // `else` because that takes claims to prove, so `never` would leave importers a possible panic.
+  var second = Search { stranded, marks: first.end(:open) }
+  found = @find_chain(edit second, floors, distance, is_valid)
+  prove found is not none by {
+    if found is none {
+      reaches_as_far(self, tried, second, tried.moves.size, distance, is_valid)
+    }
   }
 
-  search.is_reached
+  best = found else return second.end(:stuck)
+  raise_abandoned(edit floors, second.moves, best)
+  @make_moves(second, best)
+  second.end(:open)
 }
 
-fn Search.unmark(edit self) {
-  require @moves.all(move => move.pick.donor < @is_reached.size)
+// Returns the marks, with `mark` in place of each `:reached`.
+fn Search.end(take self, mark: Mark) -> List<Mark> {
+  require @moves.all(move => move.pick.donor < @marks.size)
   proved require @marks_its_moves()
-  claim @is_reached == @is_dead
-
-  for move in @moves {
-    invariant every donor in 0..@is_reached.size {
-      if @is_reached[donor] { (old @is_reached)[donor] } else { not @is_dead[donor] }
-    }
-
-    @is_reached[move.pick.donor] = false
+  claim result.size == old @marks.size
+  claim every donor, before in old @marks {
+    result[donor] == if before is :reached { mark } else { before }
   }
+
+  for count, move in @moves {
+    invariant every index in 0..count { @marks[@moves[index].pick.donor] == mark }
+    invariant every donor, before in old @marks { before is :reached or @marks[donor] == before }
+
+    @marks[move.pick.donor] = mark
+  }
+
+  take @marks
 }
 
 // Only the last move spends a use. Each of the others takes over the one that was just given up.
@@ -131,7 +145,7 @@ fn Move.is_in_range(self, pool: Pool, move_count: Size) -> Bool {
 }
 
 fn Search.is_in_range(self, pool: Pool) -> Bool {
-  @is_reached.size == pool.donors.size
+  @marks.size == pool.donors.size
     and @moves.all(move => move.is_in_range(pool, @moves.size))
     and @leads.all(lead => lead.is_in_range(pool, @moves.size))
     and @postponed.all(lead => lead.is_in_range(pool, @moves.size))
@@ -146,7 +160,7 @@ fn Shares.find_chain(
   is_valid: pure fn([Value]) -> Bool,
 ) -> Move? {
   require search.stranded < @records.size and floors.size == @records.size
-  require search.is_reached.size == @records.size
+  require search.marks.size == @records.size
   require search.moves.is_empty() and search.leads.is_empty() and search.postponed.is_empty()
   proved require search.is_sound(self, distance, is_valid) and @is_fair(distance, is_valid)
   proved require @may_move(search.stranded)
@@ -155,17 +169,13 @@ fn Shares.find_chain(
     last.is_in_range(@pool, search.moves.size) and @uses_left[last.pick.donor] > 0
   }
 
-  claim search.is_sound(self, distance, is_valid)
+  claim search.is_sound(self, distance, is_valid) and search.extends(old search)
   claim if result is some(last) {
     search.displaces(last.mover, last.previous, @picks)
       and @may_move(last.mover)
       and @pool.is_fair_pick(@records, @uses_left, last.mover, last.pick, distance, is_valid)
   } else {
-    every at in 0..@records.size {
-      if search.has_met(self, at) {
-        @pool.is_enclosed(@records, search.is_reached, at, distance, is_valid)
-      }
-    }
+    search.is_exhausted(self, distance, is_valid)
   }
 
   search.leads.push(Lead { mover: search.stranded, previous: none, depth: 0, length: 0 })
@@ -173,6 +183,7 @@ fn Shares.find_chain(
     // Once the leads run out, no record that the search has met can leave the reached donors.
     invariant search.covers(self, distance, is_valid)
     invariant search.is_in_range(@pool)
+    invariant search.extends(old search)
     invariant search.is_sound(self, distance, is_valid) and search.has_sound_leads(self)
     decreases (search.most_moves() - search.moves.size, search.patience())
 
@@ -212,7 +223,7 @@ fn Shares.try_to_move(
     search.has_sound_leads(self)
       and search.keeps_up_with(old search, self)
       and (search.has_lead(lead.mover)
-        or @pool.is_enclosed(@records, search.is_reached, lead.mover, distance, is_valid))
+        or @pool.is_enclosed(@records, search.marks, lead.mover, distance, is_valid))
       and (search.moves.size > old search.moves.size
         or search.patience() < (old search).patience() + lead.patience())
   }
@@ -227,12 +238,12 @@ fn Shares.try_to_move(
       every donor in 0..@records.size {
         if offer_at(@records, @pool.groupings(), mover, earlier, donor, distance, is_valid)
             is not none {
-          search.is_reached[donor] or (later is not none and not lead.is_due(floors, donor))
+          search.marks[donor] is not :open or (later is not none and not lead.is_due(floors, donor))
         }
       }
     }
 
-    offers = @offers(mover, level, search.is_reached, distance, is_valid)
+    offers = @offers(mover, level, search.marks, distance, is_valid)
     left = offers.filter(offered => @uses_left[offered.donor] > 0)
     best = @fairest(mover, left, is_valid)
     proof nearest_is_fair(self, best, left, mover, level, distance, is_valid)
@@ -261,45 +272,47 @@ fn Search.add_moves(
   require @is_in_range(pool) and lead.is_in_range(pool, @moves.size)
   require offers.all(offered => is_donor(pool.donors, offered.donor, pool.width))
   proved require @marks_its_moves() and are_in_order(offers)
-  proved require every offered in offers { not @is_reached[offered.donor] }
+  proved require every offered in offers { @marks[offered.donor] is :open }
   claim @moves.size >= old @moves.size and @is_in_range(pool)
   claim @marks_its_moves() and @extends(old self)
   claim @adds_only(old self, lead.mover, lead.previous, level, offers)
-  claim every i in 0..offers.size { @is_reached[offers[i].donor] }
+  claim every i in 0..offers.size { @marks[offers[i].donor] is :reached }
 
   ranks = offers.map(offered => (offered.distance, lot(seed, lead.mover, offered.donor)))
   order = ranks.sorted_indexes((a, b) => a < b)
   for count, index in order {
-    invariant every i in 0..order.size { @is_reached[offers[order[i]].donor] == (i < count) }
+    invariant every i in 0..order.size {
+      @marks[offers[order[i]].donor] == if i < count { Mark.reached } else { Mark.open }
+    }
 
     pick = offers[index].picked_at(level)
     @moves.push(Move { mover: lead.mover, pick, previous: lead.previous, depth: lead.depth })
-    @is_reached[pick.donor] = true
+    @marks[pick.donor] = :reached
   }
 }
 
-// The donors in the group that would do and haven't been reached. Here a NaN only rules one out.
+// The donors in the group that would do and are still open. Here a NaN only rules one out.
 fn Shares.offers(
   self,
   at: Size,
   level: Size,
-  is_reached: [Bool],
+  marks: [Mark],
   distance: pure fn([Value?], [Value]) -> F64?,
   is_valid: pure fn([Value]) -> Bool,
 ) -> List<Candidate> {
-  require at < @records.size and level < @pool.levels.size and is_reached.size == @records.size
+  require at < @records.size and level < @pool.levels.size and marks.size == @records.size
   proved require has_gap(@records[at])
   claim result.all(found => is_donor(@pool.donors, found.donor, @pool.width))
   claim are_in_order(result)
   claim every found in result {
-    not is_reached[found.donor]
+    marks[found.donor] is :open
       and @pool.would_pass(@records[at], found.donor, is_valid)
       and offer_at(@records, @pool.groupings(), at, level, found.donor, distance, is_valid)
         == some(found.distance)
   }
 
   claim every donor in 0..@records.size {
-    if not is_reached[donor]
+    if marks[donor] is :open
         and offer_at(@records, @pool.groupings(), at, level, donor, distance, is_valid)
           is not none {
       any found in result { found.donor == donor }
@@ -313,12 +326,12 @@ fn Shares.offers(
   for count, donor in group {
     invariant every found in offers { count > 0 and found.donor <= group[count - 1] }
     invariant every i in 0..count {
-      if not is_reached[group[i]] and @pool.would_lend(record, group[i], distance, is_valid) {
+      if marks[group[i]] is :open and @pool.would_lend(record, group[i], distance, is_valid) {
         any found in offers { found.donor == group[i] }
       }
     }
 
-    if is_reached[donor] { continue }
+    if marks[donor] is not :open { continue }
     measured = draft.offer_from(@pool.values_of(donor), distance, is_valid) else continue
     offers.push(Candidate { donor, distance: measured })
   }

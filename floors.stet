@@ -20,7 +20,7 @@ fn raise_to_shortest(edit floors: [Size], moves: [Move], last: Move) {
 
 // If a search went depth first, the moves that it tried before the chain's own led to none as
 // short. They're the ones that come before the chain's move at the same depth.
-fn raise_dead_ends(edit floors: [Size], moves: [Move], last: Move) {
+fn raise_abandoned(edit floors: [Size], moves: [Move], last: Move) {
   require moves.all(move => move.pick.donor < floors.size)
 
   var link = last

@@ -1,8 +1,9 @@
 // Why no other plan fills more records than sharing does. None of this is compiled.
 //
-// Call a donor dead if a failed search reached it. The dead donors are used up, so no plan fills
-// more records from them. And every record that a live donor would do for is filled by a live one,
-// unless its donor was chosen, and then every plan agrees. So no plan fills more from those either.
+// A donor is stuck if a failed search reached it, and the rest are open. The stuck donors are used
+// up, so no plan fills more records from them. And every record that an open donor would do for is
+// filled by an open one, unless its donor was chosen, and then every plan agrees. So no plan fills
+// more from those either.
 
 part of hotdeck
 
@@ -19,21 +20,21 @@ spec fn is_within(plan: [Size?], chosen: [Pick?], uses_left: [Size]) -> Bool {
     }
 }
 
-spec fn is_dead_below(is_dead: [Bool], donor: Int, end: Int) -> Bool {
-  donor < end and is_dead.get(donor) == true
+spec fn is_stuck_below(marks: [Mark], donor: Int, end: Int) -> Bool {
+  donor < end and marks.get(donor) is some(:stuck)
 }
 
-spec fn planned_from_dead(plan: [Size?], is_dead: [Bool], end: Int) -> Int {
-  plan.count(given => given is some(donor) and is_dead_below(is_dead, donor, end))
+spec fn planned_from_stuck(plan: [Size?], marks: [Mark], end: Int) -> Int {
+  plan.count(given => given is some(donor) and is_stuck_below(marks, donor, end))
 }
 
-spec fn picked_from_dead(picks: [Pick?], is_dead: [Bool], end: Int) -> Int {
-  picks.count(held => held is some(pick) and is_dead_below(is_dead, pick.donor, end))
+spec fn picked_from_stuck(picks: [Pick?], marks: [Mark], end: Int) -> Int {
+  picks.count(held => held is some(pick) and is_stuck_below(marks, pick.donor, end))
 }
 
 proof fn fills_the_most(
   shares: Shares,
-  is_dead: [Bool],
+  marks: [Mark],
   plan: [Size?],
   distance: pure fn([Value?], [Value]) -> F64?,
   is_valid: pure fn([Value]) -> Bool,
@@ -41,7 +42,7 @@ proof fn fills_the_most(
   spec records = shares.records
   spec groupings = shares.pool.groupings()
 
-  require shares.is_dead_end(is_dead, records.size, distance, is_valid)
+  require shares.are_stuck(marks, records.size, distance, is_valid)
   require would_all_do(records, groupings, plan, distance, is_valid)
   require every at in 0..records.size {
     if shares.is_chosen[at] {
@@ -63,44 +64,44 @@ proof fn fills_the_most(
     }
   }
 
-  no_more_from_dead(plan, shares.picks, is_dead, is_dead.size)
-  no_more_from_live(plan, shares.picks, is_dead)
+  no_more_from_stuck(plan, shares.picks, marks, marks.size)
+  no_more_from_open(plan, shares.picks, marks)
 }
 
-proof fn no_more_from_dead(plan: [Size?], picks: [Pick?], is_dead: [Bool], end: Int) {
-  require 0 <= end <= is_dead.size
-  require every donor in 0..is_dead.size {
-    if is_dead[donor] { times_named(plan, donor) <= times_picked(picks, donor) }
+proof fn no_more_from_stuck(plan: [Size?], picks: [Pick?], marks: [Mark], end: Int) {
+  require 0 <= end <= marks.size
+  require every donor in 0..marks.size {
+    if marks[donor] is :stuck { times_named(plan, donor) <= times_picked(picks, donor) }
   }
 
-  claim planned_from_dead(plan, is_dead, end) <= picked_from_dead(picks, is_dead, end)
+  claim planned_from_stuck(plan, marks, end) <= picked_from_stuck(picks, marks, end)
 
   if end > 0 {
     donor = end - 1
-    no_more_from_dead(plan, picks, is_dead, donor)
+    no_more_from_stuck(plan, picks, marks, donor)
 
     // Each side grows by this donor's uses, if it's dead.
-    prove planned_from_dead(plan, is_dead, end)
-      == planned_from_dead(plan, is_dead, donor)
-        + if is_dead[donor] { times_named(plan, donor) } else { 0 }
-    prove picked_from_dead(picks, is_dead, end)
-      == picked_from_dead(picks, is_dead, donor)
-        + if is_dead[donor] { times_picked(picks, donor) } else { 0 }
+    prove planned_from_stuck(plan, marks, end)
+      == planned_from_stuck(plan, marks, donor)
+        + if marks[donor] is :stuck { times_named(plan, donor) } else { 0 }
+    prove picked_from_stuck(picks, marks, end)
+      == picked_from_stuck(picks, marks, donor)
+        + if marks[donor] is :stuck { times_picked(picks, donor) } else { 0 }
   }
 }
 
-proof fn no_more_from_live(plan: [Size?], picks: [Pick?], is_dead: [Bool]) {
+proof fn no_more_from_open(plan: [Size?], picks: [Pick?], marks: [Mark]) {
   require plan.size == picks.size
   require every at in 0..plan.size {
-    if plan[at] is some(donor) and is_dead.get(donor) != true {
-      picks[at] is some(pick) and is_dead.get(pick.donor) != true
+    if plan[at] is some(donor) and marks.get(donor) is not some(:stuck) {
+      picks[at] is some(pick) and marks.get(pick.donor) is not some(:stuck)
     }
   }
 
-  claim planned_count(plan) - planned_from_dead(plan, is_dead, is_dead.size)
-    <= picked_count(picks) - picked_from_dead(picks, is_dead, is_dead.size)
+  claim planned_count(plan) - planned_from_stuck(plan, marks, marks.size)
+    <= picked_count(picks) - picked_from_stuck(picks, marks, marks.size)
 
   if plan.size > 0 {
-    no_more_from_live(plan[..plan.size - 1], picks[..picks.size - 1], is_dead)
+    no_more_from_open(plan[..plan.size - 1], picks[..picks.size - 1], marks)
   }
 }

@@ -91,45 +91,46 @@ spec fn Shares.has_offered(
   }
 }
 
-// Every donor that would do for the record has been reached.
+// No open donor would do for the record.
 spec fn Pool.is_enclosed(
   self,
   records: [List<Value?>],
-  is_reached: [Bool],
+  marks: [Mark],
   at: Int,
   distance: pure fn([Value?], [Value]) -> F64?,
   is_valid: pure fn([Value]) -> Bool,
 ) -> Bool {
   every level in 0..@levels.size {
-    every donor in 0..is_reached.size {
+    every donor in 0..marks.size {
       if offer_at(records, @groupings(), at, level, donor, distance, is_valid) is not none {
-        is_reached[donor]
+        marks[donor] is not :open
       }
     }
   }
 }
 
-// The reached donors are used up. No other would do for a record that they fill and that may move,
-// or for one of the first `count` records that's unfilled.
-spec fn Shares.is_dead_end(
+// Between searches, each donor is open, or else stuck and used up. Only stuck donors would do for a
+// record that one of them fills and that may move, or for one of the first `count` records that's
+// unfilled.
+spec fn Shares.are_stuck(
   self,
-  is_reached: [Bool],
+  marks: [Mark],
   count: Int,
   distance: pure fn([Value?], [Value]) -> F64?,
   is_valid: pure fn([Value]) -> Bool,
 ) -> Bool {
-  is_reached.size == @picks.size
+  marks.size == @picks.size
     and (every donor in 0..@picks.size {
-      if is_reached[donor] { @uses_left[donor] == 0 }
+      marks[donor] is :open or (marks[donor] is :stuck and @uses_left[donor] == 0)
     })
     and every at in 0..@picks.size {
       if not @is_chosen[at]
           and (if @picks[at] is some(pick) {
-            is_reached.get(pick.donor) == true
+            marks.get(pick.donor) is some(:stuck)
           } else {
             at < count
           }) {
-        @pool.is_enclosed(@records, is_reached, at, distance, is_valid)
+        @pool.is_enclosed(@records, marks, at, distance, is_valid)
       }
     }
 }
@@ -151,20 +152,14 @@ spec fn Search.is_tree(self, picks: [Pick?]) -> Bool {
   }
 }
 
-// The donors that are reached are those that failed searches left, and one for each move.
+// There's one move to each reached donor, and none to any other.
 spec fn Search.marks_its_moves(self) -> Bool {
-  @is_dead.size == @is_reached.size
-    and (every j in 0..@moves.size {
-      every i in 0..j { @moves[i].pick.donor != @moves[j].pick.donor }
-    })
-    and (every move in @moves {
-      @is_dead.get(move.pick.donor) == false and @is_reached[move.pick.donor]
-    })
-    and (every donor in 0..@is_reached.size {
-      if @is_dead[donor] { @is_reached[donor] }
-    })
-    and every donor in 0..@is_reached.size {
-      if @is_reached[donor] and not @is_dead[donor] {
+  (every j in 0..@moves.size {
+    every i in 0..j { @moves[i].pick.donor != @moves[j].pick.donor }
+  })
+    and (every move in @moves { @marks.get(move.pick.donor) is some(:reached) })
+    and every donor in 0..@marks.size {
+      if @marks[donor] is :reached {
         any move in @moves { move.pick.donor == donor }
       }
     }
@@ -178,14 +173,14 @@ spec fn Search.is_sound(
   distance: pure fn([Value?], [Value]) -> F64?,
   is_valid: pure fn([Value]) -> Bool,
 ) -> Bool {
-  @is_reached.size == shares.picks.size
+  @marks.size == shares.picks.size
     and @stranded < shares.records.size
     and has_gap(shares.records[@stranded])
     and @is_tree(shares.picks)
     and (every move in @moves { shares.may_move(move.mover) })
     and @marks_its_moves()
-    and (every donor in 0..@is_reached.size {
-      if @is_reached[donor] { shares.uses_left[donor] == 0 }
+    and (every donor in 0..@marks.size {
+      if @marks[donor] is not :open { shares.uses_left[donor] == 0 }
     })
     and every move in @moves {
       shares.pool.is_fair_pick(
@@ -194,13 +189,18 @@ spec fn Search.is_sound(
     }
 }
 
+spec fn have_same_stuck(marks: [Mark], others: [Mark]) -> Bool {
+  marks.size == others.size
+    and every donor in 0..marks.size { (marks[donor] is :stuck) == (others[donor] is :stuck) }
+}
+
 spec fn Search.extends(self, before: Search) -> Bool {
-  @is_reached.size == before.is_reached.size
+  have_same_stuck(@marks, before.marks)
     and before.moves.size <= @moves.size
     and (every i in 0..before.moves.size { identical(@moves[i], before.moves[i]) })
     and @most_moves() == before.most_moves()
-    and every donor in 0..@is_reached.size {
-      if before.is_reached[donor] { @is_reached[donor] }
+    and every donor in 0..@marks.size {
+      if before.marks[donor] is :reached { @marks[donor] is :reached }
     }
 }
 
@@ -273,8 +273,43 @@ spec fn Search.covers(
 ) -> Bool {
   every at in 0..shares.picks.size {
     if @has_met(shares, at) {
-      @has_lead(at) or shares.pool.is_enclosed(shares.records, @is_reached, at, distance, is_valid)
+      @has_lead(at) or shares.pool.is_enclosed(shares.records, @marks, at, distance, is_valid)
     }
+  }
+}
+
+// No record that the search has met has an open donor.
+spec fn Search.is_exhausted(
+  self,
+  shares: Shares,
+  distance: pure fn([Value?], [Value]) -> F64?,
+  is_valid: pure fn([Value]) -> Bool,
+) -> Bool {
+  every at in 0..shares.picks.size {
+    if @has_met(shares, at) {
+      shares.pool.is_enclosed(shares.records, @marks, at, distance, is_valid)
+    }
+  }
+}
+
+// A search that finds no chain has reached all that another for the same record did, as far as the
+// other's first `count` moves. So the other found no chain either.
+proof fn reaches_as_far(
+  shares: Shares,
+  other: Search,
+  failed: Search,
+  count: Int,
+  distance: pure fn([Value?], [Value]) -> F64?,
+  is_valid: pure fn([Value]) -> Bool,
+) {
+  require other.is_sound(shares, distance, is_valid) and failed.is_sound(shares, distance, is_valid)
+  require other.stranded == failed.stranded and have_same_stuck(other.marks, failed.marks)
+  require failed.is_exhausted(shares, distance, is_valid) and 0 <= count <= other.moves.size
+  claim every index in 0..count { failed.marks[other.moves[index].pick.donor] is :reached }
+
+  if count > 0 {
+    reaches_as_far(shares, other, failed, count - 1, distance, is_valid)
+    prove failed.has_met(shares, other.moves[count - 1].mover)
   }
 }
 
@@ -284,9 +319,7 @@ spec fn Lead.patience(self) -> Int { (1 << 58) + 1 - @length }
 spec fn Search.patience(self) -> Int { @all_leads().sum(lead => lead.patience()) }
 
 // Each move reaches a new donor, so this stays the same as the search goes on.
-spec fn Search.most_moves(self) -> Int {
-  @moves.size + @is_reached.count(is_reached => not is_reached)
-}
+spec fn Search.most_moves(self) -> Int { @moves.size + @marks.count(mark => mark is :open) }
 
 // A record's pick has changed only by the last move, or by one of the others.
 spec fn Search.explains(self, picks: [Pick?], before: [Pick?], last: Move) -> Bool {
