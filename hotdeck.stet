@@ -8,7 +8,8 @@ pub module
 
 must not panic
 
-part chains, choices, drafts, first_come, floors, groups, input, leads, outcomes, pool, sharing
+part choices, drafts, first_come, groups, input, outcomes, pool
+part chains, floors, leads, search, sharing
 part lemmas, most_filled, rules, sharing_lemmas
 
 import random

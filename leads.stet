@@ -2,8 +2,11 @@
 
 part of hotdeck
 
-// How many records a chain displaces. A depth and a floor together always fit.
-type Length = Int where 0 <= it <= 1 << 58
+// A depth and a floor are Sizes, which go up to 1 << 56, so `length_with` never comes near this.
+const max_length = 1 << 58
+
+// How many records a chain displaces.
+type Length = Int where 0 <= it <= max_length
 
 // A record that the search has still to try to move, with `previous` and `depth` as in a Move. No
 // chain that's left to try through it is shorter than `length`.
@@ -13,6 +16,10 @@ fn Lead.is_in_range(self, pool: Pool, move_count: Size) -> Bool {
   @mover < pool.donors.size
     and @depth <= move_count
     and if @previous is some(previous) { previous < move_count } else { true }
+}
+
+inline fn Lead.move_to(self, pick: Pick) -> Move {
+  Move { mover: @mover, pick, previous: @previous, depth: @depth }
 }
 
 // No chain in which the lead's record takes this donor is any shorter.
@@ -81,6 +88,16 @@ fn Search.take_lead(edit self, pool: Pool) -> Lead? {
   @leads.pop()
 }
 
+// Puts back a lead that was taken, to be tried again once no other is shorter than `length`.
+fn Search.postpone(edit self, lead: Lead, length: Length, pool: Pool) {
+  require @is_in_range(pool) and lead.is_in_range(pool, @moves.size)
+  proved require length > lead.length
+  claim @is_in_range(pool)
+  claim @patience() < (old self).patience() + lead.patience()
+
+  @postponed.push(Lead { ..lead, length })
+}
+
 // Adds a lead for each record that the moves from `first` on would displace, unless its donor was
 // chosen. The best donor's oldest borrower goes on top. Those moves all came from `source`.
 fn Search.add_leads(edit self, first: Size, source: Lead, shares: Shares) {
@@ -93,7 +110,9 @@ fn Search.add_leads(edit self, first: Size, source: Lead, shares: Shares) {
   }
 
   claim every index in first..@moves.size { @has_leads_for(shares, index) }
-  claim if first == @moves.size { @leads == old @leads }
+  claim if first == @moves.size {
+    @leads == old @leads and @patience() == (old self).patience()
+  }
 
   for index in reverse first..@moves.size {
     borrowers = shares.borrowers[@moves[index].pick.donor]

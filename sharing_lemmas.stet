@@ -253,13 +253,6 @@ spec fn Search.has_leads_for(self, shares: Shares, index: Int) -> Bool {
   }
 }
 
-// No lead is lost, and each record that a new move would displace has one.
-spec fn Search.keeps_up_with(self, before: Search, shares: Shares) -> Bool {
-  (every at: Size {
-    if before.has_lead(at) { @has_lead(at) }
-  }) and every index in before.moves.size..@moves.size { @has_leads_for(shares, index) }
-}
-
 spec fn Search.has_met(self, shares: Shares, at: Int) -> Bool {
   at == @stranded or any index in 0..@moves.size { @would_displace(shares, index, at) }
 }
@@ -313,8 +306,8 @@ proof fn reaches_as_far(
   }
 }
 
-// A lead that's put off comes back longer, so that can only happen so often.
-spec fn Lead.patience(self) -> Int { (1 << 58) + 1 - @length }
+// A lead that's postponed comes back longer, so that can only happen so often.
+spec fn Lead.patience(self) -> Int { max_length + 1 - @length }
 
 spec fn Search.patience(self) -> Int { @all_leads().sum(lead => lead.patience()) }
 
