@@ -87,52 +87,9 @@ pub fn fill(
   sharing: Sharing = :first_come,
   choices: [Choice] = [],
 ) -> List<Outcome> fails Problem {
+  // ## With sharing or without
+
   claim terminates
-
-  // Malformed input is refused for a true reason, and then the first choice that can't be followed.
-  // The only other failure is a NaN distance.
-  claim if not is_well_formed(records, groupings, reuse_limit) {
-    fails problem and problem.is_fault_in(records, groupings, reuse_limit)
-  } else if can_follow(records, groupings, reuse_limit, choices, choices.size, distance, is_valid) {
-    succeeds or fails :nan_distance(_, _)
-  } else {
-    fails problem
-      and problem.is_first_bad_choice(records, groupings, reuse_limit, choices, distance, is_valid)
-  }
-
-  // A chosen record is filled from its chosen donor, at the first grouping that they share.
-  claim if succeeds {
-    every choice in choices {
-      choice.record < result.size
-        and result[choice.record].is_from(choice.donor)
-        and is_at_first_level(records, groupings, records[choice.record], result[choice.record])
-    }
-  }
-
-  // A distance that's reported is NaN, and the search had to consider that donor for that record.
-  claim if sharing is :first_come and fails :nan_distance(at, donor) {
-    is_nan_that_counts(records, groupings, reuse_limit, choices, at, donor, distance, is_valid)
-  }
-
-  // And no such distance goes unreported.
-  claim if sharing is :first_come and succeeds {
-    every at in 0..records.size {
-      every donor in 0..records.size {
-        if not has_choice(choices, at)
-            and reuse_limit.allows(donor, times_taken(result[..at], choices, donor) + 1) {
-          hides_no_nan(records, groupings, records[at], donor, result[at], distance)
-        }
-      }
-    }
-  }
-
-  // With sharing, a distance that's reported is NaN, and to a donor that the record might have had.
-  // That the donor had a use left at that very turn is only tested.
-  claim if sharing is :fair(_) and fails :nan_distance(at, donor) {
-    is_nan_in_group(records, groupings, at, donor, distance)
-      and not has_choice(choices, at)
-      and reuse_limit.allows(donor, times_chosen(choices, donor) + 1)
-  }
 
   // Observed values never change, and one record that was given complete fills all of the gaps.
   claim if succeeds {
@@ -159,6 +116,37 @@ pub fn fill(
     }
   }
 
+  // A chosen record is filled from its chosen donor, at the first grouping that they share.
+  claim if succeeds {
+    every choice in choices {
+      choice.record < result.size
+        and result[choice.record].is_from(choice.donor)
+        and is_at_first_level(records, groupings, records[choice.record], result[choice.record])
+    }
+  }
+
+  // An unfilled record's reason is true.
+  claim if succeeds {
+    every at in 0..records.size {
+      if result[at] is :unfilled(unfilled) {
+        unfilled.reason.is_true_of(records, groupings, records[at], distance, is_valid)
+      }
+    }
+  }
+
+  // Malformed input is refused for a true reason, and then the first choice that can't be followed.
+  // The only other failure is a NaN distance.
+  claim if not is_well_formed(records, groupings, reuse_limit) {
+    fails problem and problem.is_fault_in(records, groupings, reuse_limit)
+  } else if can_follow(records, groupings, reuse_limit, choices, choices.size, distance, is_valid) {
+    succeeds or fails :nan_distance(_, _)
+  } else {
+    fails problem
+      and problem.is_first_bad_choice(records, groupings, reuse_limit, choices, distance, is_valid)
+  }
+
+  // ## First come
+
   // Unless a record's donor was chosen, none that would do and wasn't used up at its turn is
   // better. The earlier level is better, then the nearer donor, and in a tie the earlier donor.
   claim if sharing is :first_come and succeeds {
@@ -172,7 +160,26 @@ pub fn fill(
     }
   }
 
-  // With sharing, no other way of giving out the donors that keeps the choices fills more records.
+  // A distance that's reported is NaN, and the search had to consider that donor for that record.
+  claim if sharing is :first_come and fails :nan_distance(at, donor) {
+    is_nan_that_counts(records, groupings, reuse_limit, choices, at, donor, distance, is_valid)
+  }
+
+  // And no such distance goes unreported.
+  claim if sharing is :first_come and succeeds {
+    every at in 0..records.size {
+      every donor in 0..records.size {
+        if not has_choice(choices, at)
+            and reuse_limit.allows(donor, times_taken(result[..at], choices, donor) + 1) {
+          hides_no_nan(records, groupings, records[at], donor, result[at], distance)
+        }
+      }
+    }
+  }
+
+  // ## Sharing
+
+  // No other way of giving out the donors that keeps the choices fills more records.
   claim if sharing is :fair(_) and succeeds {
     every other: List<Size?> {
       if would_all_do(records, groupings, other, distance, is_valid)
@@ -185,7 +192,7 @@ pub fn fill(
     }
   }
 
-  // With sharing, no donor that would do and still has a use left is better than what a record got,
+  // No donor that would do and still has a use left is better than what a record got,
   // unless that was chosen.
   claim if sharing is :fair(_) and succeeds {
     every at in 0..records.size {
@@ -205,13 +212,12 @@ pub fn fill(
     }
   }
 
-  // An unfilled record's reason is true.
-  claim if succeeds {
-    every at in 0..records.size {
-      if result[at] is :unfilled(unfilled) {
-        unfilled.reason.is_true_of(records, groupings, records[at], distance, is_valid)
-      }
-    }
+  // A distance that's reported is NaN, and to a donor that the record might have had.
+  // That the donor had a use left at that very turn is only tested.
+  claim if sharing is :fair(_) and fails :nan_distance(at, donor) {
+    is_nan_in_group(records, groupings, at, donor, distance)
+      and not has_choice(choices, at)
+      and reuse_limit.allows(donor, times_chosen(choices, donor) + 1)
   }
 
   check_records(records)
