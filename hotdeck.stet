@@ -10,7 +10,7 @@ must not panic
 
 part choices, drafts, first_come, groups, input, outcomes, pool
 part chains, floors, leads, search, sharing
-part lemmas, most_filled, rules, sharing_lemmas
+part chain_lemmas, lemmas, most_filled, rules, sharing_lemmas
 
 import random
 

@@ -1,6 +1,8 @@
-// What the proofs know about the search's own data. None of this is compiled.
+// What the proofs know about the pool, choices and first come. None of this is compiled.
 
 part of hotdeck
+
+// ## Groups
 
 spec fn key_of(record: [Value?], fields: [Size]) -> List<KeyPart> {
   fields.map(field => if field < record.size { key_part(record[field]) } else { KeyPart.gap })
@@ -14,12 +16,6 @@ spec fn Groups.listed_for(self, record: [Value?]) -> [Size] {
 spec fn is_rising(positions: [Size]) -> Bool {
   every j in 0..positions.size {
     every i in 0..j { positions[i] < positions[j] }
-  }
-}
-
-spec fn are_in_order(candidates: [Candidate]) -> Bool {
-  every j in 0..candidates.size {
-    every i in 0..j { candidates[i].donor < candidates[j].donor }
   }
 }
 
@@ -38,6 +34,21 @@ spec fn Groups.indexes(self, records: [List<Value?>]) -> Bool {
     }
 }
 
+proof fn lists_the_group(groups: Groups, records: [List<Value?>], at: Size) {
+  require groups.indexes(records) and are_sound(records) and at < records.size
+
+  spec record = records[at]
+  claim every donor in groups.listed_for(record) {
+    is_in_group(records, record, groups.fields, donor)
+  }
+
+  claim every donor in 0..records.size {
+    if is_in_group(records, record, groups.fields, donor) { groups.listed_for(record).has(donor) }
+  }
+}
+
+// ## The pool
+
 spec fn Pool.holds(self, records: [List<Value?>]) -> Bool {
   @donors.size == records.size
     and (every groups in @levels { groups.indexes(records) })
@@ -51,19 +62,6 @@ spec fn Pool.holds(self, records: [List<Value?>]) -> Bool {
 }
 
 spec fn Pool.groupings(self) -> List<List<Size>> { @levels.map(groups => groups.fields) }
-
-proof fn lists_the_group(groups: Groups, records: [List<Value?>], at: Size) {
-  require groups.indexes(records) and are_sound(records) and at < records.size
-
-  spec record = records[at]
-  claim every donor in groups.listed_for(record) {
-    is_in_group(records, record, groups.fields, donor)
-  }
-
-  claim every donor in 0..records.size {
-    if is_in_group(records, record, groups.fields, donor) { groups.listed_for(record).has(donor) }
-  }
-}
 
 spec fn Pool.would_pass(
   self,
@@ -87,6 +85,61 @@ spec fn Pool.would_lend(
     and not measured.is_nan()
 }
 
+proof fn lists_the_offers(
+  pool: Pool,
+  records: [List<Value?>],
+  at: Size,
+  level: Size,
+  distance: pure fn([Value?], [Value]) -> F64?,
+  is_valid: pure fn([Value]) -> Bool,
+) {
+  require pool.holds(records) and are_sound(records)
+  require at < records.size and has_gap(records[at]) and level < pool.levels.size
+
+  spec record = records[at]
+  spec group = pool.levels[level].listed_for(record)
+  claim is_rising(group)
+  claim every donor in 0..records.size {
+    if offer_at(records, pool.groupings(), at, level, donor, distance, is_valid) is some(offered) {
+      group.has(donor)
+        and pool.would_pass(record, donor, is_valid)
+        and pool.donors[donor] is some(values)
+        and distance(record, values) == some(offered)
+    } else {
+      not (group.has(donor) and pool.would_lend(record, donor, distance, is_valid))
+    }
+  }
+
+  lists_the_group(pool.levels[level], records, at)
+}
+
+// Every donor that would do for the record at one of the first levels is used up.
+spec fn Pool.has_none_left(
+  self,
+  records: [List<Value?>],
+  uses_left: [Size],
+  at: Int,
+  level_count: Int,
+  distance: pure fn([Value?], [Value]) -> F64?,
+  is_valid: pure fn([Value]) -> Bool,
+) -> Bool {
+  every level in 0..level_count {
+    every donor in 0..uses_left.size {
+      if offer_at(records, @groupings(), at, level, donor, distance, is_valid) is not none {
+        uses_left[donor] == 0
+      }
+    }
+  }
+}
+
+// ## Candidates
+
+spec fn are_in_order(candidates: [Candidate]) -> Bool {
+  every j in 0..candidates.size {
+    every i in 0..j { candidates[i].donor < candidates[j].donor }
+  }
+}
+
 // The donor has uses left, and the distance to it is NaN.
 spec fn Pool.is_left_at_nan(
   self,
@@ -101,6 +154,7 @@ spec fn Pool.is_left_at_nan(
     and measured.is_nan()
 }
 
+// `best` is one of the nearest candidates that pass the check, and is none only if none passes.
 spec fn Pool.is_nearest(
   self,
   best: Candidate?,
@@ -113,12 +167,118 @@ spec fn Pool.is_nearest(
   @would_pass(record, winner.donor, is_valid)
     and (any candidate in candidates { identical(candidate, winner) })
     and every other in candidates {
-      if @would_pass(record, other.donor, is_valid) {
-        winner.distance < other.distance
-          or (winner.distance == other.distance and winner.donor <= other.donor)
-      }
+      if @would_pass(record, other.donor, is_valid) { winner.distance <= other.distance }
     }
 }
+
+// And of those that tie with it, it's the earliest.
+spec fn Pool.is_earliest_nearest(
+  self,
+  best: Candidate?,
+  record: [Value?],
+  candidates: [Candidate],
+  is_valid: pure fn([Value]) -> Bool,
+) -> Bool {
+  @is_nearest(best, record, candidates, is_valid) and every other in candidates {
+    if best is some(winner)
+        and other.distance == winner.distance
+        and @would_pass(record, other.donor, is_valid) {
+      winner.donor <= other.donor
+    }
+  }
+}
+
+// ## Picks and outcomes
+
+spec fn times_picked(picks: [Pick?], donor: Int) -> Int {
+  picks.count(held => held is some(pick) and pick.donor == donor)
+}
+
+// The donor would do at the pick's level and distance, and at no earlier level.
+spec fn Pool.is_sound_pick(
+  self,
+  records: [List<Value?>],
+  at: Int,
+  pick: Pick,
+  distance: pure fn([Value?], [Value]) -> F64?,
+  is_valid: pure fn([Value]) -> Bool,
+) -> Bool {
+  offer_at(records, @groupings(), at, pick.level, pick.donor, distance, is_valid)
+      == some(pick.distance)
+    and every level in 0..pick.level {
+      offer_at(records, @groupings(), at, level, pick.donor, distance, is_valid) is none
+    }
+}
+
+spec fn Pool.are_sound_picks(
+  self,
+  records: [List<Value?>],
+  picks: [Pick?],
+  distance: pure fn([Value?], [Value]) -> F64?,
+  is_valid: pure fn([Value]) -> Bool,
+) -> Bool {
+  every at in 0..picks.size {
+    if picks[at] is some(pick) { @is_sound_pick(records, at, pick, distance, is_valid) }
+  }
+}
+
+spec fn Outcome.shows(self, held: Pick?) -> Bool {
+  :filled(filled) = self else return held is none
+  held is some(pick)
+    and filled.donor == pick.donor
+    and filled.level == pick.level
+    and identical(filled.distance, pick.distance)
+}
+
+// What `fill` claims of each outcome by itself.
+spec fn is_sound_outcome(
+  records: [List<Value?>],
+  groupings: [List<Size>],
+  record: [Value?],
+  outcome: Outcome,
+  distance: pure fn([Value?], [Value]) -> F64?,
+  is_valid: pure fn([Value]) -> Bool,
+) -> Bool {
+  is_faithful(records, record, outcome)
+    and is_as_reported(records, groupings, record, outcome, distance, is_valid)
+    and is_at_first_level(records, groupings, record, outcome)
+    and match outcome {
+      :complete(_) => true
+      :filled(filled) => is_valid(filled.values)
+      :unfilled(unfilled) =>
+        unfilled.reason.is_true_of(records, groupings, record, distance, is_valid)
+    }
+}
+
+// ## Choices
+
+// Just the chosen records have a pick, and it's of the chosen donor.
+spec fn are_picks_of(picks: [Pick?], choices: [Choice]) -> Bool {
+  (every choice in choices {
+    choice.record < picks.size and picks[choice.record] is some(pick) and pick.donor == choice.donor
+  })
+    and every at in 0..picks.size {
+      if picks[at] is not none { has_choice(choices, at) }
+    }
+}
+
+spec fn have_distinct_records(choices: [Choice]) -> Bool {
+  every j in 0..choices.size {
+    every i in 0..j { choices[i].record != choices[j].record }
+  }
+}
+
+// A donor's reserved uses can be counted by record as well as by choice.
+proof fn counts_reserved(picks: [Pick?], choices: [Choice], start: Int, donor: Int) {
+  require are_picks_of(picks, choices) and have_distinct_records(choices)
+  require 0 <= start <= picks.size
+  claim times_reserved(choices, start, donor) == times_picked(picks[start..], donor)
+  decreases picks.size - start
+
+  if start < picks.size { counts_reserved(picks, choices, start + 1, donor) }
+}
+
+// ## First come
 
 // In each group that the record's turn reached, the distance to the donor isn't NaN, and if the
 // donor would do, the pick is at least as good. That gives `hides_no_nan` and `is_no_better`.
@@ -201,78 +361,4 @@ proof fn nan_met_counts(
       )
     }
   }
-}
-
-// The donor would do at the pick's level and distance, and at no earlier level.
-spec fn Pool.is_sound_pick(
-  self,
-  records: [List<Value?>],
-  at: Int,
-  pick: Pick,
-  distance: pure fn([Value?], [Value]) -> F64?,
-  is_valid: pure fn([Value]) -> Bool,
-) -> Bool {
-  offer_at(records, @groupings(), at, pick.level, pick.donor, distance, is_valid)
-      == some(pick.distance)
-    and every level in 0..pick.level {
-      offer_at(records, @groupings(), at, level, pick.donor, distance, is_valid) is none
-    }
-}
-
-spec fn Pool.are_sound_picks(
-  self,
-  records: [List<Value?>],
-  picks: [Pick?],
-  distance: pure fn([Value?], [Value]) -> F64?,
-  is_valid: pure fn([Value]) -> Bool,
-) -> Bool {
-  every at in 0..picks.size {
-    if picks[at] is some(pick) { @is_sound_pick(records, at, pick, distance, is_valid) }
-  }
-}
-
-// Just the chosen records have a pick, and it's of the chosen donor.
-spec fn are_picks_of(picks: [Pick?], choices: [Choice]) -> Bool {
-  (every choice in choices {
-    choice.record < picks.size and picks[choice.record] is some(pick) and pick.donor == choice.donor
-  })
-    and every at in 0..picks.size {
-      if picks[at] is not none { has_choice(choices, at) }
-    }
-}
-
-spec fn have_distinct_records(choices: [Choice]) -> Bool {
-  every j in 0..choices.size {
-    every i in 0..j { choices[i].record != choices[j].record }
-  }
-}
-
-// A donor's reserved uses can be counted by record as well as by choice.
-proof fn counts_reserved(picks: [Pick?], choices: [Choice], start: Int, donor: Int) {
-  require are_picks_of(picks, choices) and have_distinct_records(choices)
-  require 0 <= start <= picks.size
-  claim times_reserved(choices, start, donor) == times_picked(picks[start..], donor)
-  decreases picks.size - start
-
-  if start < picks.size { counts_reserved(picks, choices, start + 1, donor) }
-}
-
-// What `fill` claims of each outcome by itself.
-spec fn is_sound_outcome(
-  records: [List<Value?>],
-  groupings: [List<Size>],
-  record: [Value?],
-  outcome: Outcome,
-  distance: pure fn([Value?], [Value]) -> F64?,
-  is_valid: pure fn([Value]) -> Bool,
-) -> Bool {
-  is_faithful(records, record, outcome)
-    and is_as_reported(records, groupings, record, outcome, distance, is_valid)
-    and is_at_first_level(records, groupings, record, outcome)
-    and match outcome {
-      :complete(_) => true
-      :filled(filled) => is_valid(filled.values)
-      :unfilled(unfilled) =>
-        unfilled.reason.is_true_of(records, groupings, record, distance, is_valid)
-    }
 }

@@ -145,7 +145,7 @@ fn Pool.nearest_passing(
   proved require every candidate in candidates { not candidate.distance.is_nan() }
   proved require are_in_order(candidates)
   claim if result is some(found) { candidates.any(candidate => candidate.donor == found.donor) }
-  claim @is_nearest(result, record, candidates, is_valid)
+  claim @is_earliest_nearest(result, record, candidates, is_valid)
 
   // The nearest of all usually passes. Trying it first saves checking a filled record
   // for each candidate that's merely the nearest so far, which in sorted data is half of them.

@@ -247,7 +247,7 @@ fn Shares.fairest(
   proved require every candidate in candidates { not candidate.distance.is_nan() }
   proved require are_in_order(candidates)
   claim if result is some(found) { candidates.any(candidate => candidate.donor == found.donor) }
-  claim @pool.is_among_nearest(result, @records[at], candidates, is_valid)
+  claim @pool.is_nearest(result, @records[at], candidates, is_valid)
 
   record = @records[at]
   nearest = try @pool.nearest_passing(record, candidates, is_valid)
