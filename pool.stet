@@ -144,6 +144,9 @@ fn Pool.nearest_passing(
   require candidates.all(candidate => is_donor(@donors, candidate.donor, record.size))
   proved require every candidate in candidates { not candidate.distance.is_nan() }
   proved require are_in_order(candidates)
+
+  // The second claim implies the first, but only the first is simple enough for callers' guards to
+  // use. Without it, `stet add` reports that the package may panic (test/importer.sh).
   claim if result is some(found) { candidates.any(candidate => candidate.donor == found.donor) }
   claim @is_earliest_nearest(result, record, candidates, is_valid)
 

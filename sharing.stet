@@ -246,6 +246,9 @@ fn Shares.fairest(
   require candidates.all(candidate => is_donor(@pool.donors, candidate.donor, @pool.width))
   proved require every candidate in candidates { not candidate.distance.is_nan() }
   proved require are_in_order(candidates)
+
+  // The second claim implies the first, but only the first is simple enough for callers' guards to
+  // use. Without it, `stet add` reports that the package may panic (test/importer.sh).
   claim if result is some(found) { candidates.any(candidate => candidate.donor == found.donor) }
   claim @pool.is_nearest(result, @records[at], candidates, is_valid)
 
