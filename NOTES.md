@@ -20,6 +20,4 @@
 - Records share a group when their values are equal. Text is compared exactly, case and spaces included; 0 and -0 are one number; and the text "1" isn't the number 1.
 - If every grouping names a field that a record lacks, its reason is `:no_donors`.
 - A distance may be negative, and the most negative is the nearest.
-- A NaN distance that fails the call does so whatever the check would say of that donor.
 - To find an unfilled record's reason, or a chain, the distance and the check are also run on used-up donors, even those whose limit is 0.
-- A chosen record has no turn, so it's measured only against its own donor, and a NaN distance to another doesn't fail the call.

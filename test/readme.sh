@@ -5,12 +5,12 @@ set -eu
 package=$PWD
 scratch=$(mktemp -d)
 trap 'rm -rf "$scratch"' EXIT
-stet new "$scratch/app" tool empty
-cd "$scratch/app"
-stet add "$package" stats/hotdeck
 
 # Prints the README's fenced block in the given language.
 block() { sed -n '/^```'"$1"'$/,/^```$/p' "$package/README.md" | grep -v '^```'; }
+
+# These are the README's own commands, but with the new project in the scratch folder.
+eval "$(block sh | sed 's|\.\./survey|"$scratch/survey"|')"
 
 block stet > src/main.stet
 stet run > "$scratch/printed"
