@@ -228,6 +228,8 @@ proof fn reaches_as_far(
 
   if count > 0 {
     reaches_as_far(shares, other, failed, count - 1, distance, is_valid)
+
+    // The mover is the stranded record, or holds the donor of an earlier move, which was reached.
     prove failed.has_met(shares, other.moves[count - 1].mover)
   }
 }

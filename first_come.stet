@@ -73,10 +73,6 @@ fn serve_in_order(
     }
 
     invariant every i in 0..at {
-      if chosen[i] is some(pick) { outcomes[i].is_from(pick.donor) }
-    }
-
-    invariant every i in 0..at {
       is_sound_outcome(records, groupings, records[i], outcomes[i], distance, is_valid)
     }
 

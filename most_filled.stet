@@ -80,10 +80,12 @@ proof fn no_more_from_stuck(plan: [Size?], picks: [Pick?], marks: [Mark], end: I
     donor = end - 1
     no_more_from_stuck(plan, picks, marks, donor)
 
-    // Each side grows by this donor's uses, if it's dead.
+    // The plan's count grows by this donor's uses, if it's stuck.
     prove planned_from_stuck(plan, marks, end)
       == planned_from_stuck(plan, marks, donor)
         + if marks[donor] is :stuck { times_named(plan, donor) } else { 0 }
+
+    // And so does sharing's.
     prove picked_from_stuck(picks, marks, end)
       == picked_from_stuck(picks, marks, donor)
         + if marks[donor] is :stuck { times_picked(picks, donor) } else { 0 }

@@ -231,8 +231,7 @@ fn Search.end(take self, mark: Mark) -> List<Mark> {
     result[donor] == if before is :reached { mark } else { before }
   }
 
-  for count, move in @moves {
-    invariant every index in 0..count { @marks[@moves[index].pick.donor] == mark }
+  for move in @moves {
     invariant every donor, before in old @marks { before is :reached or @marks[donor] == before }
 
     @marks[move.pick.donor] = mark
