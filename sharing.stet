@@ -96,14 +96,14 @@ fn share_out(
   borrowers = borrowers_of(chosen)
   var shares = Shares { records, pool, seed, picks: chosen, is_chosen, uses_left, borrowers }
   shares.take_turns(distance, is_valid)
-  is_dead = shares.fill_stranded(distance, is_valid)
+  marks = shares.fill_stranded(distance, is_valid)
   prove every other: List<Size?> {
     if would_all_do(records, groupings, other, distance, is_valid)
         and is_within(other, old chosen, old uses_left) {
       planned_count(other) <= picked_count(shares.picks)
     }
   } by {
-    fills_the_most(shares, is_dead, other, distance, is_valid)
+    fills_the_most(shares, marks, other, distance, is_valid)
   }
 
   shares.outcomes(distance, is_valid)
