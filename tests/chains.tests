@@ -1,7 +1,7 @@
 // With sharing, how a stranded record takes over a filled record's donor.
 
 import hotdeck { ReuseLimit, Value }
-import ./helpers { Survey, by_age, records, summaries, within_five_years }
+import ./helpers { Survey, by_age, by_first, records, summaries, within_five_years }
 
 test "a chain can have two moves, and one into a wider group" (seed: Int) {
   given = "A 30 100; A 36 200; B 42 300; A 32 ?; A 38 ?; A 27 ?; A 26 ?; A 60 ?"
@@ -127,4 +127,22 @@ test "a chain's last record takes the tied donor that fills the fewest" (seed: I
     "200 from 1, level 0, distance 0",
     "100 from 0, level 0, distance 3",
   ]
+}
+
+// The fields are a town, a job, an age and an income. Each but the income has a weight of 1.
+fn weighted(record: [Value?], donor: [Value]) -> F64? {
+  years = try by_first(record[2..], donor[2..])
+  total = years + F64([0, 1].count(field => record[field] != donor[field]))
+  if total <= 5 { total } else { none }
+}
+
+test "a record can move from its town to its job, by a distance that weighs both" (seed: Int) {
+  given = "A x 30 100; B y 36 200; A y 32 ?; A z 27 ?"
+  var survey = Survey(given, weighted, :at_most(1), :fair(seed))
+  survey.groupings = [[0], [1]]
+  outcomes = survey.fill()
+  expect outcomes[2] is :filled(moved)
+    and (moved.values[3], moved.level, moved.distance) == (:number(200), 1, 5)
+  expect outcomes[3] is :filled(stranded)
+    and (stranded.values[3], stranded.level, stranded.distance) == (:number(100), 0, 4)
 }
