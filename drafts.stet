@@ -31,7 +31,10 @@ fn Draft.passes_with(edit self, donor: [Value], is_valid: pure fn([Value]) -> Bo
 }
 
 // Returns the distance to the donor if it would do. Here a NaN only means that it wouldn't.
-fn Draft.offer_from(
+//
+// It's inline so that the compiler also copies a longer distance, such as one with weights, into
+// the loop over donors. Calling it for each donor instead makes sharing a fifth slower.
+inline fn Draft.offer_from(
   edit self,
   donor: [Value],
   distance: pure fn([Value?], [Value]) -> F64?,
