@@ -118,7 +118,8 @@ fn Pool.candidates(
   candidates
 }
 
-fn Pool.measure(
+// It's inline for speed, as Draft.offer_from is.
+inline fn Pool.measure(
   self,
   at: Size,
   record: [Value?],
