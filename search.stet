@@ -13,6 +13,10 @@ type Mark =
   | reached  // It's used up, and this search has a move to it.
   | stuck    // It's used up, and an earlier search showed that no chain can free it.
 
+// It compares bytes because `self is :open` takes one more instruction. That's 2% of sharing with a
+// plain distance, since a search tests the mark of each donor that it comes to.
+inline fn Mark.is_open(self) -> Bool { u8(Int(self)) == u8(Int(Mark.open)) }
+
 // `marks` has an item for every record, though only the donors' are used.
 type Search {
   stranded: Size,
@@ -144,6 +148,10 @@ fn Shares.reach_donors(
   :used_up(later)
 }
 
+// Growing each list of offers from nothing costs sharing up to 4%. Twice this room saves less, or
+// even costs more, since larger blocks are slower to allocate.
+const room_for_offers = 128
+
 // The donors in the group that would do and are still open. Here a NaN only rules one out.
 fn Shares.offers(
   self,
@@ -176,6 +184,7 @@ fn Shares.offers(
   record = @records[at]
   var offers = List<Candidate>(), draft = Draft.new(record)
   group = @pool.levels[level].donors_for(record)
+  offers.reserve(room_for_offers)
   for count, donor in group {
     invariant every found in offers { count > 0 and found.donor <= group[count - 1] }
     invariant every i in 0..count {
@@ -184,7 +193,7 @@ fn Shares.offers(
       }
     }
 
-    if marks[donor] is not :open { continue }
+    if not marks[donor].is_open() { continue }
     measured = draft.offer_from(@pool.values_of(donor), distance, is_valid) else continue
     offers.push(Candidate { donor, distance: measured })
   }
