@@ -15,6 +15,7 @@
 12. The reason that I'm given for an unfilled record is true. I'm told that donors are used up exactly when only a limit kept one from filling it. With sharing, that means that no chain of moves frees one.
 13. A call fails only for a real fault in my input, for a choice that can't be followed, or for a NaN distance to a donor that has a use left, in the group that's searched at a record's turn. It never passes over any of them, and looks for them in that order. Of the choices that can't be followed, the first in my list is reported, with its record, its donor and a true reason.
 14. The package never panics, unless my distance or check does.
+15. None of the six surveys that slow/instructions.sh runs takes over 3% more instructions than at commit edb4a80, in a project that imports the package. No test of that may fail because the machine is busy.
 
 ## Other rules
 - Records share a group when their values are equal. Text is compared exactly, case and spaces included; 0 and -0 are one number; and the text "1" isn't the number 1.

@@ -228,6 +228,7 @@ A claim of your own can rely on `fill`'s, which are then proved again for your d
 - Tests over 3,000 seeds and 3,000 towns check that a draw is fair and that a seed repeats it. Others check that it's fair within chains too.
 - Random tables and examples check that draws hold still, that records draw independently, and that a choice leaves other towns alone.
 - The large surveys above, and smaller random ones, check that sharing stays quick when groupings cross or records have many fields.
+- test/instructions.sh runs drawn surveys in a project that imports the package, with a plain distance and with three that weigh the fields. Each has to give the same donors, levels, distances and reasons as commit edb4a80, in at most 3% more instructions. It's skipped without valgrind or that commit. slow/instructions.sh does the same for surveys of up to 100,000 people, and is run by hand, since it takes five minutes.
 - Slow models check which objection is given when several are true of a choice, and that the first NaN distance is reported when several would fail the call.
 - Examples check how a `Reason`, an `Objection` or a `Problem` is worded, that an empty list of choices changes no answer, and that an infinite distance and empty text are taken as described above.
 - Generated values check that printing a `Value` loses no text and no digits, though -0 prints as 0.
